@@ -1,0 +1,17 @@
+# Notes
+
+## Open questions
+- Is it a race when a rival would have qualified only in another order of growth? The spec says "filled while several types qualified", so it isn't reported. A run with no races therefore doesn't show that a design has only one outcome.
+- Is a glue that faces a bare side a mismatch? Here it is, whatever its strength. A mismatch names both glues, so a caller can leave those out.
+- May a glue repel? Here a negative strength is refused, since it could leave a tile in place that no longer holds.
+
+## Rules that must always hold
+1. A tile attaches only if its glues that match the tiles already there add up to the threshold.
+2. A tile never moves, changes or leaves, and none lies outside the boundary.
+3. The open sites are exactly the empty sites inside the boundary that accept some tile, and growth is called finished only when there are none.
+4. Every site that was filled while several types qualified is reported, with all of those types, and no other site is.
+5. A tile's supporters are exactly the neighbors that it bonded to when it attached.
+6. Every edge where two tiles touch with different glues is reported, once.
+7. A generated counter or rectangle grows into just that, in any order, and stops by itself.
+
+## Other rules
