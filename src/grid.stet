@@ -1,0 +1,53 @@
+// The square grid that tiles sit on.
+
+pub type Side = north | east | south | west
+
+pub fn Side.opposite(self) -> Side {
+  match self {
+    :north => :south
+    :east => :west
+    :south => :north
+    :west => :east
+  }
+}
+
+// A square of the grid. x grows to the east, and y to the north.
+pub data Site { x: Int, y: Int }
+
+pub fn Site.new(x: Int, y: Int) -> Site { Site { x, y } }
+
+pub Site is Shown {
+  fn text(self) -> Text { "({@x}, {@y})" }
+}
+
+// Returns the site across one side, or none if its coordinates wouldn't fit in an Int.
+pub fn Site.neighbor(self, side: Side) -> Site? {
+  claim every other: Site { (result == other) == is_across(self, side, other) }
+
+  match side {
+    :north => Site { x: @x, y: try @y.checked_add(1) }
+    :east => Site { x: try @x.checked_add(1), y: @y }
+    :south => Site { x: @x, y: try @y.checked_sub(1) }
+    :west => Site { x: try @x.checked_sub(1), y: @y }
+  }
+}
+
+pub spec fn is_across(site: Site, side: Side, other: Site) -> Bool {
+  match side {
+    :north => other.x == site.x and other.y == site.y + 1
+    :east => other.x == site.x + 1 and other.y == site.y
+    :south => other.x == site.x and other.y == site.y - 1
+    :west => other.x == site.x - 1 and other.y == site.y
+  }
+}
+
+// A rectangle of sites, which includes both of its corners.
+pub data Boundary { south_west: Site, north_east: Site }
+
+pub fn Boundary.new(south_west: Site, north_east: Site) -> Boundary {
+  Boundary { south_west, north_east }
+}
+
+pub fn Boundary.contains(self, site: Site) -> Bool {
+  @south_west.x <= site.x <= @north_east.x and @south_west.y <= site.y <= @north_east.y
+}

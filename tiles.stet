@@ -1,0 +1,10 @@
+// Grows structures from a seed, as square tiles stick wherever their matching glues bond strongly
+// enough. This is Winfree's abstract tile assembly model, inside a boundary.
+
+pub module
+
+import ./src/grid
+
+pub type Side = grid.Side
+pub type Site = grid.Site
+pub type Boundary = grid.Boundary
