@@ -3,8 +3,12 @@
 
 pub module
 
+import ./src/design
 import ./src/grid
 
 pub type Side = grid.Side
 pub type Site = grid.Site
 pub type Boundary = grid.Boundary
+
+pub type TileType = design.TileType
+pub type DesignError = design.DesignError
