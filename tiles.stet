@@ -11,4 +11,5 @@ pub type Site = grid.Site
 pub type Boundary = grid.Boundary
 
 pub type TileType = design.TileType
+pub type Design = design.Design
 pub type DesignError = design.DesignError

@@ -1,0 +1,135 @@
+// The tiles that have been placed, and when. Since tiles never move, that is enough to work out
+// what any site was facing at any earlier step.
+
+import ./design { Design, DesignError }
+import ./grid { Boundary, Side, Site }
+import ./tile_set { Facing, TileSet }
+
+// The seed's tiles have step 0, and the others count from 1 in the order in which they attached.
+pub data Placed { tile: Size, step: Size }
+
+pub type Board {
+  pub readonly tile_set: TileSet,
+  pub readonly boundary: Boundary,
+  pub readonly placed: Map<Site, Placed>,
+  pub readonly steps: Size,
+}
+  claim every _, entry in @placed { entry.tile < @tile_set.types.size and entry.step <= @steps }
+  // No tile lies outside the boundary.
+  claim every site, _ in @placed { @boundary.contains(site) }
+  // Apart from the seed, each tile is held strongly enough by tiles that were there before it.
+  claim every site, entry in @placed {
+    entry.step == 0
+      or @tile_set.reaches_threshold(
+        @tile_set.types[entry.tile],
+        glues_around(@tile_set, @placed, site, entry.step - 1),
+      )
+  }
+  // No tile ever moves, changes or leaves.
+  claim every method { keeps_tiles(old self, self) }
+
+pub fn Board.new(design: Design) -> Board {
+  claim if succeeds { result.follows(design) and result.steps == 0 }
+
+  tile_set = TileSet(design.tiles, design.strengths, design.threshold)
+  if design.seed.is_empty() { fail DesignError.empty_seed }
+
+  var placed = Map<Site, Placed>()
+  for site, name in design.seed {
+    tile = tile_set.find(name) else fail DesignError.unknown_seed_tile(name)
+    if not design.boundary.contains(site) { fail DesignError.seed_outside_boundary(site) }
+    placed[site] = Placed { tile, step: 0 }
+  }
+
+  Board { tile_set, boundary: design.boundary, placed, steps: 0 }
+}
+
+// Returns the glues that faced a site once the given step had been taken.
+pub fn Board.facing(self, site: Site, step: Int) -> Facing {
+  claim result == glues_around(@tile_set, @placed, site, step)
+
+  [
+    @glue_toward(site, :north, step),
+    @glue_toward(site, :east, step),
+    @glue_toward(site, :south, step),
+    @glue_toward(site, :west, step),
+  ]
+}
+
+fn Board.glue_toward(self, site: Site, side: Side, step: Int) -> Str? {
+  neighbor = try @placed.get(try site.neighbor(side))
+  if neighbor.step <= step { @tile_set.types[neighbor.tile].glue(side.opposite()) } else { none }
+}
+
+pub fn Board.is_vacant(self, site: Site) -> Bool {
+  @boundary.contains(site) and not @placed.has(site)
+}
+
+// Returns the types that could attach at a site now.
+pub fn Board.qualifying(self, site: Site) -> List<Size> {
+  claim every tile: Size { result.has(tile) == @accepts(site, tile) }
+
+  if @is_vacant(site) { @tile_set.qualifying(@facing(site, @steps)) } else { [] }
+}
+
+pub fn Board.place(edit self, site: Site, tile: Size) {
+  proved require @accepts(site, tile)
+  claim @steps == old @steps + 1 and @placed.get(site) == Placed { tile, step: @steps }
+  claim every other: Site {
+    other == site or @placed.get(other) == (old @placed).get(other)
+  }
+
+  @steps += 1
+  @placed[site] = Placed { tile, step: @steps }
+}
+
+// Whether a site is empty and inside the boundary, and the tile's matching glues reach the
+// threshold.
+pub spec fn Board.accepts(self, site: Site, tile: Size) -> Bool {
+  @boundary.contains(site)
+    and not @placed.has(site)
+    and tile < @tile_set.types.size
+    and @tile_set.reaches_threshold(
+      @tile_set.types[tile],
+      glues_around(@tile_set, @placed, site, @steps),
+    )
+}
+
+pub spec fn glues_around(
+  tile_set: TileSet,
+  placed: Map<Site, Placed>,
+  site: Site,
+  step: Int,
+) -> Facing {
+  [
+    glue_at(tile_set, placed, site.neighbor(:north), :south, step),
+    glue_at(tile_set, placed, site.neighbor(:east), :west, step),
+    glue_at(tile_set, placed, site.neighbor(:south), :north, step),
+    glue_at(tile_set, placed, site.neighbor(:west), :east, step),
+  ]
+}
+
+pub spec fn glue_at(
+  tile_set: TileSet,
+  placed: Map<Site, Placed>,
+  site: Site?,
+  side: Side,
+  step: Int,
+) -> Str? {
+  there = try placed.get(try site)
+  tile = try tile_set.types.get(there.tile)
+  if there.step <= step { tile.glue(side) } else { none }
+}
+
+pub spec fn Board.follows(self, design: Design) -> Bool {
+  @tile_set.types == design.tiles
+    and @tile_set.strengths == design.strengths
+    and @tile_set.threshold == design.threshold
+    and @boundary == design.boundary
+}
+
+pub spec fn keeps_tiles(before: Board, after: Board) -> Bool {
+  identical(after.tile_set, before.tile_set)
+    and after.boundary == before.boundary
+    and every site, entry in before.placed { after.placed.get(site) == entry }
+}
