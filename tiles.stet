@@ -3,6 +3,7 @@
 
 pub module
 
+import ./src/assembly
 import ./src/design
 import ./src/grid
 
@@ -13,3 +14,6 @@ pub type Boundary = grid.Boundary
 pub type TileType = design.TileType
 pub type Design = design.Design
 pub type DesignError = design.DesignError
+
+pub type Assembly = assembly.Assembly
+pub type AttachError = assembly.AttachError

@@ -68,6 +68,7 @@ pub fn Board.is_vacant(self, site: Site) -> Bool {
 // Returns the types that could attach at a site now.
 pub fn Board.qualifying(self, site: Site) -> List<Size> {
   claim every tile: Size { result.has(tile) == @accepts(site, tile) }
+  claim result.is_empty() == not @is_open(site)
 
   if @is_vacant(site) { @tile_set.qualifying(@facing(site, @steps)) } else { [] }
 }
@@ -93,6 +94,10 @@ pub spec fn Board.accepts(self, site: Site, tile: Size) -> Bool {
       @tile_set.types[tile],
       glues_around(@tile_set, @placed, site, @steps),
     )
+}
+
+pub spec fn Board.is_open(self, site: Site) -> Bool {
+  any tile: Size { @accepts(site, tile) }
 }
 
 pub spec fn glues_around(

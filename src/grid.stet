@@ -41,6 +41,13 @@ pub spec fn is_across(site: Site, side: Side, other: Site) -> Bool {
   }
 }
 
+pub spec fn Site.touches(self, other: Site) -> Bool {
+  is_across(self, :north, other)
+    or is_across(self, :east, other)
+    or is_across(self, :south, other)
+    or is_across(self, :west, other)
+}
+
 // A rectangle of sites, which includes both of its corners.
 pub data Boundary { south_west: Site, north_east: Site }
 

@@ -1,0 +1,126 @@
+// A growing structure, and the sites where it can grow next.
+
+import random
+import ./board { Board, keeps_tiles }
+import ./design { Design, DesignError }
+import ./grid { Side, Site }
+
+pub type Assembly { board: Board, open: Set<Site>, rng: random.Rng }
+  // The open sites are exactly those that accept some tile.
+  claim every site: Site { @open.has(site) == @board.is_open(site) }
+  // No tile ever moves, changes or leaves.
+  claim every method { keeps_tiles(old @board, @board) }
+
+pub type AttachError = unknown_tile | outside_boundary | occupied | too_weak
+
+pub AttachError is Shown {
+  fn text(self) -> Text {
+    match self {
+      :unknown_tile => "no tile type has that name"
+      :outside_boundary => "the site is outside the boundary"
+      :occupied => "the site already has a tile"
+      :too_weak => "the tile's matching glues don't reach the threshold"
+    }
+  }
+}
+
+// Checks a design and lays down its seed. Growth takes a random order, and the same random_seed
+// gives the same order.
+pub fn Assembly.new(design: Design, random_seed: Int = 0) -> Assembly fails DesignError {
+  claim if succeeds { result.board.follows(design) }
+
+  board = Board(design)
+  open = find_open(board)
+  Assembly { board, open, rng: random.new(random_seed) }
+}
+
+// Looks only next to tiles, so the boundary's size costs nothing.
+fn find_open(board: Board) -> Set<Site> {
+  claim every site: Site { result.has(site) == board.is_open(site) }
+
+  var open = Set<Site>()
+  for filled, _ in board.placed {
+    invariant every site in open { board.is_open(site) }
+    invariant every done: Site {
+      every site: Site {
+        if board.placed.has(done)
+            and not _rest.has(done)
+            and done.touches(site)
+            and board.is_open(site) {
+          open.has(site)
+        }
+      }
+    }
+
+    refresh_around(edit open, board, filled)
+  }
+
+  open
+}
+
+// Returns the number of tiles, including the seed's.
+pub fn Assembly.tile_count(self) -> Size { @board.placed.size }
+
+// Returns the name of the type of the tile at a site.
+pub fn Assembly.tile_at(self, site: Site) -> Str? { @name_of((try @board.placed.get(site)).tile) }
+
+// Returns every site that accepts some tile now, in no particular order.
+pub fn Assembly.open_sites(self) -> List<Site> {
+  claim every site: Site { result.has(site) == @board.is_open(site) }
+
+  @open.keys()
+}
+
+// Returns the names of the types that could attach at a site now, in the design's order.
+pub fn Assembly.qualifying(self, site: Site) -> List<Text> { @names_of(@board.qualifying(site)) }
+
+// Says whether no site inside the boundary accepts any tile.
+pub fn Assembly.is_finished(self) -> Bool {
+  claim result == every site: Site { not @board.is_open(site) }
+
+  @open.is_empty()
+}
+
+// Attaches the tile that the caller chooses. A refusal changes nothing.
+pub fn Assembly.attach(edit self, site: Site, name: Str) fails AttachError {
+  claim succeeds == any id, tile in @board.tile_set.types {
+    tile.name == name and (old @board).accepts(site, id)
+  }
+
+  claim if succeeds { @tile_at(site) == name } else { identical(self, old self) }
+
+  tile = @board.tile_set.find(name) else fail :unknown_tile
+  if not @board.boundary.contains(site) { fail :outside_boundary }
+  if @board.placed.has(site) { fail :occupied }
+  if not @board.qualifying(site).has(tile) { fail :too_weak }
+  @place(site, tile)
+}
+
+fn Assembly.place(edit self, site: Site, tile: Size) {
+  proved require @board.accepts(site, tile)
+
+  @board.place(site, tile)
+  @open.swap_remove(site)
+  refresh_around(edit @open, @board, site)
+}
+
+// A tile can only change what its four neighbors accept.
+fn refresh_around(edit open: Set<Site>, board: Board, site: Site) {
+  claim every other: Site {
+    open.has(other)
+      == if site.touches(other) { board.is_open(other) } else { (old open).has(other) }
+  }
+
+  for side in Side.all {
+    neighbor = site.neighbor(side) else continue
+    if board.qualifying(neighbor).is_empty() {
+      open.swap_remove(neighbor)
+    } else {
+      open.add(neighbor)
+    }
+  }
+}
+
+fn Assembly.name_of(self, tile: Size) -> Str { @board.tile_set.types[tile].name }
+
+fn Assembly.names_of(self, tiles: [Size]) -> List<Text> { tiles.map(tile => copy @name_of(tile)) }

@@ -1,0 +1,30 @@
+// Small designs that several tests share.
+
+import tiles { Boundary, Design, Site, TileType }
+
+// A square of four. The seed holds an arm on each of two sides, and the corner needs both arms.
+pub fn square() -> Design {
+  Design {
+    tiles: [
+      TileType { name: "seed", north: "up", east: "along" },
+      TileType { name: "post", south: "up", east: "a" },
+      TileType { name: "sill", west: "along", north: "b" },
+      TileType { name: "corner", west: "a", south: "b" },
+    ],
+    strengths: Map.of_pairs([("up", 2), ("along", 2), ("a", 1), ("b", 1)]),
+    threshold: 2,
+    seed: Map.of_pairs([(Site(0, 0), "seed")]),
+    boundary: Boundary(Site(-5, -5), Site(5, 5)),
+  }
+}
+
+// One tile that sticks to itself on every side, and so fills any boundary.
+pub fn flood(seed: Site, boundary: Boundary) -> Design {
+  Design {
+    tiles: [TileType { name: "water", north: "wet", east: "wet", south: "wet", west: "wet" }],
+    strengths: Map.of_pairs([("wet", 1)]),
+    threshold: 1,
+    seed: Map.of_pairs([(seed, "water")]),
+    boundary,
+  }
+}
