@@ -96,6 +96,44 @@ pub fn Assembly.attach(edit self, site: Site, name: Str) fails AttachError {
   @place(site, tile)
 }
 
+// Picks an open site at random, attaches one of the types that qualify there, and returns the
+// site. Returns none if growth is finished.
+pub fn Assembly.step(edit self) -> ignorable Site? {
+  claim (result is none) == (old self).is_finished()
+  claim if result is some(site) {
+    (old @board).is_open(site)
+      and @board.placed.has(site)
+      and @tile_count() == (old self).tile_count() + 1
+  } else {
+    identical(self, old self)
+  }
+
+  if @is_finished() { return none }
+  site = copy @open.key_at(@rng.below(@open.size))
+  tiles = @board.qualifying(site)
+  tile = tiles[@rng.below(tiles.size)]
+  @place(site, tile)
+  site
+}
+
+// Grows until it's finished. A design that never stops by itself will fill its boundary, so use
+// grow_by if that may be too large.
+pub fn Assembly.grow(edit self) {
+  claim @is_finished()
+
+  while not @is_finished() { @step() }
+}
+
+// Attaches this many tiles, or fewer if growth finishes first.
+pub fn Assembly.grow_by(edit self, count: Size) {
+  claim @tile_count() <= (old self).tile_count() + count
+  claim @tile_count() == (old self).tile_count() + count or @is_finished()
+
+  for _ in 0..count {
+    if @step() is none { return }
+  }
+}
+
 fn Assembly.place(edit self, site: Site, tile: Size) {
   proved require @board.accepts(site, tile)
 
