@@ -17,3 +17,5 @@ pub type DesignError = design.DesignError
 
 pub type Assembly = assembly.Assembly
 pub type AttachError = assembly.AttachError
+pub type Placement = assembly.Placement
+pub type Supporter = assembly.Supporter

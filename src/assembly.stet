@@ -1,7 +1,9 @@
 // A growing structure, and the sites where it can grow next.
 
+part support
+
 import random
-import ./board { Board, keeps_tiles }
+import ./board { Board, glue_at, keeps_tiles }
 import ./design { Design, DesignError }
 import ./grid { Side, Site }
 

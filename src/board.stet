@@ -56,7 +56,7 @@ pub fn Board.facing(self, site: Site, step: Int) -> Facing {
   ]
 }
 
-fn Board.glue_toward(self, site: Site, side: Side, step: Int) -> Str? {
+pub fn Board.glue_toward(self, site: Site, side: Side, step: Int) -> Str? {
   neighbor = try @placed.get(try site.neighbor(side))
   if neighbor.step <= step { @tile_set.types[neighbor.tile].glue(side.opposite()) } else { none }
 }
@@ -80,6 +80,14 @@ pub fn Board.place(edit self, site: Site, tile: Size) {
     other == site or @placed.get(other) == (old @placed).get(other)
   }
 
+  // Looking back at an earlier step gives what was really there then.
+  claim every other: Site {
+    every step in 0..@steps {
+      glues_around(@tile_set, @placed, other, step)
+        == glues_around(@tile_set, old @placed, other, step)
+    }
+  }
+
   @steps += 1
   @placed[site] = Placed { tile, step: @steps }
 }
@@ -98,6 +106,11 @@ pub spec fn Board.accepts(self, site: Site, tile: Size) -> Bool {
 
 pub spec fn Board.is_open(self, site: Site) -> Bool {
   any tile: Size { @accepts(site, tile) }
+}
+
+// The glues that faced a site just before it was filled.
+pub spec fn Board.faced(self, site: Site) -> Facing {
+  glues_around(@tile_set, @placed, site, (@placed.get(site)?.step else 0) - 1)
 }
 
 pub spec fn glues_around(

@@ -94,20 +94,18 @@ pub fn TileSet.find(self, name: Str) -> Size? {
   try @by_name.get(name)
 }
 
-// Returns the strength of the bond that one side of a tile would make, which is 0 if the glues
-// there don't match.
-pub fn TileSet.bond(self, tile: TileType, facing: Facing, side: Side) -> Int {
-  claim result == @matching_strength(tile.glue(side), facing[Int(side)])
+// Returns the strength of the bond between two sides, which is 0 if their glues don't match.
+pub fn TileSet.bond(self, own: Str?, other: Str?) -> Int {
+  claim result == @matching_strength(own, other)
 
-  glue = tile.glue(side) else return 0
-  if facing[Int(side)] == glue { @strengths[glue] } else { 0 }
+  if own is some(glue) and other == glue { @strengths[glue] } else { 0 }
 }
 
-pub fn TileSet.sticks(self, tile: TileType, facing: Facing) -> Bool {
+fn TileSet.sticks(self, tile: TileType, facing: Facing) -> Bool {
   claim result == @reaches_threshold(tile, facing)
 
   // Four strengths may not fit in an Int.
-  Side.all.sum(side => i128(@bond(tile, facing, side))) >= @threshold
+  Side.all.sum(side => i128(@bond(tile.glue(side), facing[Int(side)]))) >= @threshold
 }
 
 // Returns the types that would stick, in the order in which they were declared.

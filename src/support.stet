@@ -1,0 +1,82 @@
+// What held each tile when it attached.
+
+part of assembly
+
+pub data Placement {
+  site: Site,
+  tile: Text,
+  step: Size,  // This is 0 for the seed's tiles. The others count from 1 as they attach.
+  supporters: List<Supporter>,
+}
+
+// A neighbor that a tile bonded to as it attached.
+pub data Supporter {
+  side: Side,  // The side of the supported tile.
+  site: Site,
+  glue: Text,
+  strength: Int,
+}
+
+// Returns the whole structure: the seed, and then the other tiles in the order they attached.
+pub fn Assembly.placements(self) -> List<Placement> {
+  @board.placed.map((site, _) => @placement(site))
+}
+
+fn Assembly.placement(self, site: Site) -> Placement {
+  placed = @board.placed[site]
+  Placement { site, tile: @name_of(placed.tile), step: placed.step, supporters: @supporters(site) }
+}
+
+// Returns a tile's supporters, clockwise from the north. An empty site has none, and nor does a
+// tile of the seed.
+pub fn Assembly.supporters(self, site: Site) -> List<Supporter> {
+  claim every side: Side {
+    result.any(found => found.side == side) == (@support(site, side) > 0)
+  }
+
+  claim every found in result { @describes(site, found) }
+
+  Side.all.filter_map(side => @supporter(site, side))
+}
+
+fn Assembly.supporter(self, site: Site, side: Side) -> Supporter? {
+  claim (result is not none) == (@support(site, side) > 0)
+  claim if result is some(found) { found.side == side and @describes(site, found) }
+
+  placed = try @board.placed.get(site)
+  tile = @board.tile_set.types[placed.tile]
+  strength = @board.tile_set.bond(tile.glue(side), @board.glue_toward(site, side, placed.step - 1))
+  if strength <= 0 { return none }
+  Supporter { side, site: try site.neighbor(side), glue: try tile.glue(side), strength }
+}
+
+// Returns a tile, its supporters, theirs and so on back to the seed, in the order they attached.
+// Those alone are enough to grow the tile again. The list is empty if the site is.
+pub fn Assembly.trace_support(self, site: Site) -> List<Placement> {
+  if not @board.placed.has(site) { return [] }
+
+  var seen = Set.of([site]), waiting: List<Site> = [site], found = List<Placement>()
+  while waiting.pop() is some(next) {
+    placement = @placement(next)
+    for supporter in placement.supporters {
+      if seen.add(supporter.site) { waiting.push(supporter.site) }
+    }
+
+    found.push(placement)
+  }
+
+  found.sort_by_int(placement => placement.step)
+  found
+}
+
+// The strength of the bond that a tile made on one side as it attached.
+pub spec fn Assembly.support(self, site: Site, side: Side) -> Int {
+  own = glue_at(@board.tile_set, @board.placed, site, side, @board.steps)
+  @board.tile_set.matching_strength(own, @board.faced(site)[Int(side)])
+}
+
+pub spec fn Assembly.describes(self, site: Site, supporter: Supporter) -> Bool {
+  site.neighbor(supporter.side) == supporter.site
+    and @board.faced(site)[Int(supporter.side)] == supporter.glue
+    and @support(site, supporter.side) == supporter.strength
+}
