@@ -19,3 +19,4 @@ pub type Assembly = assembly.Assembly
 pub type AttachError = assembly.AttachError
 pub type Placement = assembly.Placement
 pub type Supporter = assembly.Supporter
+pub type Race = assembly.Race

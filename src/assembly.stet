@@ -1,10 +1,10 @@
 // A growing structure, and the sites where it can grow next.
 
-part support
+part races, support
 
 import random
 import ./board { Board, glue_at, keeps_tiles }
-import ./design { Design, DesignError }
+import ./design { Design, DesignError, TileType }
 import ./grid { Side, Site }
 
 pub type Assembly { board: Board, open: Set<Site>, rng: random.Rng }
