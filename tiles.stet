@@ -20,3 +20,4 @@ pub type AttachError = assembly.AttachError
 pub type Placement = assembly.Placement
 pub type Supporter = assembly.Supporter
 pub type Race = assembly.Race
+pub type Mismatch = assembly.Mismatch

@@ -1,6 +1,6 @@
 // A growing structure, and the sites where it can grow next.
 
-part races, support
+part mismatches, races, support
 
 import random
 import ./board { Board, glue_at, keeps_tiles }
