@@ -1,0 +1,159 @@
+// Compares the package with a plain model, which tries every type at every site, and writes down
+// supporters and races at the moment when each tile attaches.
+
+import random
+import tiles {
+  Assembly, Boundary, Design, Mismatch, Placement, Race, Side, Site, Supporter, TileType,
+}
+
+// The sites that the model looks at: the random designs' boundary, and a ring outside it.
+const sites: List<Site> = List.filled_by(36, i => Site(i % 6 - 1, i / 6 - 1))
+
+type Model {
+  design: Design,
+  grid: Map<Site, TileType> = Map(),
+  placements: List<Placement> = [],
+  races: List<Race> = [],
+}
+
+// One side of a tile, and the side of the tile that it touches.
+data Contact { side: Side, own: Text?, neighbor: Site, other: Text? }
+
+fn Model.contacts(self, site: Site, tile: TileType) -> List<Contact> {
+  @grid.filter_map((neighbor, there) => match (neighbor.x - site.x, neighbor.y - site.y) {
+    (0, 1) => some(Contact { side: :north, own: tile.north, neighbor, other: there.south })
+    (1, 0) => Contact { side: :east, own: tile.east, neighbor, other: there.west }
+    (0, -1) => Contact { side: :south, own: tile.south, neighbor, other: there.north }
+    (-1, 0) => Contact { side: :west, own: tile.west, neighbor, other: there.east }
+    else => none
+  })
+}
+
+fn Model.bonds(self, site: Site, tile: TileType) -> List<Supporter> {
+  var bonds = List<Supporter>()
+  for contact in @contacts(site, tile) {
+    glue = contact.own else continue
+    strength = @design.strengths[glue]
+    if contact.other == glue and strength > 0 {
+      bonds.push(Supporter { side: contact.side, site: contact.neighbor, glue, strength })
+    }
+  }
+
+  bonds.sorted_by(bond => Int(bond.side))
+}
+
+fn Model.qualifying(self, site: Site) -> List<Text> {
+  if @grid.has(site) or not (0 <= site.x < 4 and 0 <= site.y < 4) { return [] }
+  @design.tiles
+    .filter(tile => @bonds(site, tile).sum(bond => bond.strength) >= @design.threshold)
+    .map(tile => copy tile.name)
+}
+
+fn Model.put(edit self, site: Site, name: Str, step: Size) {
+  tile =
+    copy (@design.tiles.first_where(each_tile => each_tile.name == name) else panic("no such tile"))
+  contenders = @qualifying(site)
+  if step > 0 and contenders.size > 1 { @races.push(Race { site, step, winner: name, contenders }) }
+
+  supporters = if step > 0 { @bonds(site, tile) } else { [] }
+  @placements.push(Placement { site, tile: name, step, supporters })
+  @grid[site] = tile
+}
+
+fn Model.mismatches(self) -> List<Mismatch> {
+  var found = List<Mismatch>()
+  for site, tile in @grid {
+    for Contact { side, own, neighbor, other } in @contacts(site, tile) {
+      if side is :north | :east and own != other {
+        found.push(Mismatch { site, side, glue: own, neighbor, neighbor_glue: other })
+      }
+    }
+  }
+
+  found
+}
+
+fn Model.trace_support(self, site: Site) -> List<Placement> {
+  var needed = Set.of([site])
+  for placement in reverse @placements {
+    if needed.has(placement.site) { needed.extend(placement.supporters.map(bond => bond.site)) }
+  }
+
+  @placements.filter(placement => needed.has(placement.site))
+}
+
+// With so few glues, ties, mismatches and cooperation are all common.
+fn random_design(edit rng: random.Rng) -> Design {
+  glues: List<Text?> = [none, "a", "a", "b", "b", "c"]
+  types = List.filled_by(1 + rng.below(6), i => TileType {
+    name: "t{i}",
+    north: glues[rng.below(glues.size)],
+    east: glues[rng.below(glues.size)],
+    south: glues[rng.below(glues.size)],
+    west: glues[rng.below(glues.size)],
+  })
+
+  var seed = Map<Site, Text>()
+  for _ in 0..=rng.below(4) {
+    seed.put(Site(rng.below(4), rng.below(4)), "t{rng.below(types.size)}")
+  }
+
+  Design {
+    tiles: types,
+    strengths: Map.of_pairs([("a", 1), ("b", 2), ("c", rng.below(4))]),
+    threshold: 1 + rng.below(3),
+    seed,
+    boundary: Boundary(Site(0, 0), Site(3, 3)),
+  }
+}
+
+fn has_same_items<T: Equal>(found: [T], expected: [T]) -> Bool {
+  found.size == expected.size and expected.all(item => found.has(item))
+}
+
+// Grows a random design to its end, partly by hand, and checks each step against the model.
+fn grow_both(random_seed: Int) -> Model {
+  var rng = random.new(random_seed)
+  design = random_design(edit rng)
+  var assembly = Assembly(design, random_seed), model = Model { design }
+  for site, name in design.seed { model.put(site, name, 0) }
+
+  for step in 1..=sites.size {
+    open = sites.filter(site => not model.qualifying(site).is_empty())
+    expect has_same_items(assembly.open_sites(), open)
+    expect sites.all(site => assembly.qualifying(site) == model.qualifying(site))
+    expect assembly.is_finished() == open.is_empty()
+    if open.is_empty() { break }
+
+    var site = sites[rng.below(sites.size)]
+    wanted = "t{rng.below(design.tiles.size)}"
+    if model.qualifying(site).has(wanted) {
+      assembly.attach(site, wanted)
+    } else {
+      expect assembly.attach(site, wanted) fails _
+      site = assembly.step() else panic("growth stopped early")
+    }
+
+    name = assembly.tile_at(site) else panic("the site wasn't filled")
+    expect model.qualifying(site).has(name)
+    model.put(site, name, step)
+  }
+
+  expect assembly.is_finished()
+  expect assembly.placements() == model.placements
+  expect assembly.races() == model.races
+  expect has_same_items(assembly.mismatches(), model.mismatches())
+  expect sites.all(site => has_same_items(assembly.trace_support(site), model.trace_support(site)))
+  model
+}
+
+test "random designs grow as the model says" (random_seed: Int) { _ = grow_both(random_seed) }
+
+test "the random designs reach the cases that matter" {
+  models = List.filled_by(100, random_seed => grow_both(random_seed))
+  expect models.count(model => not model.races.is_empty()) >= 20
+  expect models.count(model => not model.mismatches().is_empty()) >= 20
+  for bonds in 1..=4 {
+    expect models.any(model => model.placements.any(placed => placed.supporters.size == bonds))
+  }
+}
