@@ -1,11 +1,11 @@
 // A growing structure, and the sites where it can grow next.
 
-part mismatches, races, support
+part mismatches, picture, races, support
 
 import random
 import ./board { Board, glue_at, keeps_tiles }
 import ./design { Design, DesignError, TileType }
-import ./grid { Side, Site }
+import ./grid { Boundary, Side, Site }
 
 pub type Assembly { board: Board, open: Set<Site>, rng: random.Rng }
   // The open sites are exactly those that accept some tile.

@@ -10,6 +10,7 @@ pub data TileType {
   east: Text? = none,
   south: Text? = none,
   west: Text? = none,
+  label: Char = '#',  // How the tile is drawn. It has no effect on growth.
 }
 
 pub fn TileType.glue(self, side: Side) -> Str? {
