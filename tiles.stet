@@ -6,6 +6,7 @@ pub module
 import ./src/assembly
 import ./src/design
 import ./src/grid
+import ./src/rectangle as rectangles
 
 pub type Side = grid.Side
 pub type Site = grid.Site
@@ -21,3 +22,11 @@ pub type Placement = assembly.Placement
 pub type Supporter = assembly.Supporter
 pub type Race = assembly.Race
 pub type Mismatch = assembly.Mismatch
+
+pub type EmptyRectangle = rectangles.EmptyRectangle
+
+// Returns a design of width + height tile types, which grows north and east from (0, 0) into a
+// solid rectangle, and stops by itself. Its boundary fits exactly.
+pub fn rectangle(width: Int, height: Int) -> Design fails EmptyRectangle {
+  rectangles.design(width, height)
+}

@@ -1,0 +1,48 @@
+// A tile set that builds a rectangle.
+
+import ./design { Design, TileType }
+import ./grid { Boundary, Site }
+
+pub data EmptyRectangle {}
+
+pub EmptyRectangle is Shown {
+  fn text(self) -> Text { "a rectangle's width and height have to be at least 1" }
+}
+
+// Two arms grow from the corner by strong glues, each of which is used just once, so the arms end
+// at the right lengths. The filler needs a weak bond to both the south and the west, so it can't
+// spread past them.
+pub fn design(width: Int, height: Int) -> Design {
+  if width < 1 or height < 1 { fail EmptyRectangle {} }
+
+  var strengths = Map<Text, Int>.of_pairs([("fill", 1)])
+  var tiles: List<TileType> = [
+    TileType { name: "corner", east: link("x", 1, width), north: link("y", 1, height), label: 'o' },
+    TileType { name: "filler", north: "fill", east: "fill", south: "fill", west: "fill" },
+  ]
+
+  for x in 1..width {
+    strengths.put("x {x}", 2)
+    east = link("x", x + 1, width)
+    tiles.push(TileType { name: "bottom {x}", west: "x {x}", east, north: "fill", label: '-' })
+  }
+
+  for y in 1..height {
+    strengths.put("y {y}", 2)
+    north = link("y", y + 1, height)
+    tiles.push(TileType { name: "left {y}", south: "y {y}", north, east: "fill", label: '|' })
+  }
+
+  Design {
+    tiles,
+    strengths,
+    threshold: 2,
+    seed: Map.of_pairs([(Site(0, 0), "corner")]),
+    boundary: Boundary(Site(0, 0), Site(width - 1, height - 1)),
+  }
+}
+
+// Returns the glue that holds an arm's tile at this position, or none if the arm has ended.
+fn link(axis: Str, position: Int, length: Int) -> Text? {
+  if position < length { "{axis} {position}" } else { none }
+}
