@@ -4,6 +4,7 @@
 pub module
 
 import ./src/assembly
+import ./src/counter as counters
 import ./src/design
 import ./src/grid
 import ./src/rectangle as rectangles
@@ -29,4 +30,12 @@ pub type EmptyRectangle = rectangles.EmptyRectangle
 // solid rectangle, and stops by itself. Its boundary fits exactly.
 pub fn rectangle(width: Int, height: Int) -> Design fails EmptyRectangle {
   rectangles.design(width, height)
+}
+
+pub type CounterError = counters.CounterError
+
+// Returns a design of bits + 8 tile types, which counts in binary until every bit is 1, and stops
+// by itself. Row y shows start + y, with its highest bit at x = 0. Its boundary fits exactly.
+pub fn counter(bits: Int, start: Int = 0) -> Design fails CounterError {
+  counters.design(bits, start)
 }

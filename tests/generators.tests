@@ -30,3 +30,32 @@ test "a rectangle with no area is refused" {
   expect tiles.rectangle(length, 3) fails tiles.EmptyRectangle {}
   expect tiles.rectangle(3, length) fails tiles.EmptyRectangle {}
 }
+
+test "a counter counts upward" { expect grow_cleanly(tiles.counter(2)) == "11\n10\n01\n00" }
+
+fn numbers_in(picture: Str) -> List<Int> {
+  picture.lines().reversed().map(row => Int(row.parse_digits(2) else panic("not a number")))
+}
+
+test "every small counter counts from every start" {
+  bits = each(1..=6)
+  for start in 0..(1 << bits) {
+    picture = grow_cleanly(tiles.counter(bits, start), random_seed: start)
+    expect numbers_in(picture) == List.filled_by((1 << bits) - start, y => start + y)
+  }
+}
+
+test "the order of growth doesn't change a count" (random_seed: Int) {
+  expect numbers_in(grow_cleanly(tiles.counter(5), random_seed)) == List.filled_by(32, y => Int(y))
+}
+
+test "the widest counter reaches the largest Int" {
+  last = Int.max_value()
+  expect numbers_in(grow_cleanly(tiles.counter(63, last - 2))) == [last - 2, last - 1, last]
+  expect tiles.counter(63).boundary.north_east == Site(62, last)
+}
+
+test "a counter out of range is refused" {
+  for bits in [Int.min_value(), 0, 64] { expect tiles.counter(bits) fails :bits_out_of_range }
+  for start in [-1, 8] { expect tiles.counter(3, start) fails :start_out_of_range }
+}
