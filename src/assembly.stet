@@ -29,7 +29,7 @@ pub AttachError is Shown {
 // Checks a design and lays down its seed. Growth takes a random order, and the same random_seed
 // gives the same order.
 pub fn Assembly.new(design: Design, random_seed: Int = 0) -> Assembly fails DesignError {
-  claim if succeeds { result.board.follows(design) }
+  claim if succeeds { result.board.is_start_of(design) }
 
   board = Board(design)
   open = find_open(board)

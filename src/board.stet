@@ -29,7 +29,7 @@ pub type Board {
   claim every method { keeps_tiles(old self, self) }
 
 pub fn Board.new(design: Design) -> Board {
-  claim if succeeds { result.follows(design) and result.steps == 0 }
+  claim if succeeds { result.is_start_of(design) }
 
   tile_set = TileSet(design.tiles, design.strengths, design.threshold)
   if design.seed.is_empty() { fail DesignError.empty_seed }
@@ -61,9 +61,7 @@ pub fn Board.glue_toward(self, site: Site, side: Side, step: Int) -> Str? {
   if neighbor.step <= step { @tile_set.types[neighbor.tile].glue(side.opposite()) } else { none }
 }
 
-pub fn Board.is_vacant(self, site: Site) -> Bool {
-  @boundary.contains(site) and not @placed.has(site)
-}
+fn Board.is_vacant(self, site: Site) -> Bool { @boundary.contains(site) and not @placed.has(site) }
 
 // Returns the types that could attach at a site now.
 pub fn Board.qualifying(self, site: Site) -> List<Size> {
@@ -139,11 +137,17 @@ pub spec fn glue_at(
   if there.step <= step { tile.glue(side) } else { none }
 }
 
-pub spec fn Board.follows(self, design: Design) -> Bool {
+// Whether the board has a design's rules, and its seed and nothing else.
+pub spec fn Board.is_start_of(self, design: Design) -> Bool {
   @tile_set.types == design.tiles
     and @tile_set.strengths == design.strengths
     and @tile_set.threshold == design.threshold
     and @boundary == design.boundary
+    and @steps == 0
+    and (every site, _ in @placed { design.seed.has(site) })
+    and every site, name in design.seed {
+      @placed.get(site) is some(entry) and @tile_set.types[entry.tile].name == name
+    }
 }
 
 pub spec fn keeps_tiles(before: Board, after: Board) -> Bool {
