@@ -15,3 +15,10 @@
 7. A generated counter or rectangle grows into just that, in any order, and stops by itself.
 
 ## Other rules
+- A design is refused if its threshold is below 1, a strength is negative, a tile has a glue with no strength given, two types share a name, or its seed is empty, names an unknown type or reaches outside the boundary.
+- The seed is taken as given. It needn't be connected or hold itself together. Its tiles have no supporters and no races, but their edges can mismatch.
+- A mismatch neither weakens a tile nor keeps it from attaching.
+- A matching glue of strength 0 is neither a supporter nor a mismatch.
+- Every bond that a tile makes as it attaches is a supporter, even if fewer would have held it.
+- Types with different names race even if their glues are the same. A tile that's attached by hand can win a race too.
+- Each step picks evenly among the open sites, and then evenly among the types that qualify there. A stronger bond isn't likelier to win.

@@ -1,2 +1,96 @@
 # tiles
-A Stet package that grows structures from a seed, as square tiles stick wherever their matching glues bond strongly enough.
+A Stet package that grows structures from a seed. Square tiles carry a glue on each side, and stick wherever the strengths of their matching glues add up to a threshold. It reports what supported each tile, which edges mismatch, and where different tiles raced for a site. This is Winfree's abstract tile assembly model, inside a boundary.
+
+Add it to your program with `stet add PATH lab/tiles`, where PATH is this folder. It needs no permissions.
+
+## A design of your own
+The corner's glues are weak, so it has to wait for both of its neighbors.
+
+```stet
+import lab/tiles { Assembly, Boundary, Design, Site, TileType }
+
+fn main() {
+  design = Design {
+    tiles: [
+      TileType { name: "seed", north: "up", east: "along" },
+      TileType { name: "post", south: "up", east: "a" },
+      TileType { name: "sill", west: "along", north: "b" },
+      TileType { name: "corner", west: "a", south: "b" },
+    ],
+    strengths: Map.of_pairs([("up", 2), ("along", 2), ("a", 1), ("b", 1)]),
+    threshold: 2,
+    seed: Map.of_pairs([(Site(0, 0), "seed")]),
+    boundary: Boundary(Site(0, 0), Site(9, 9)),  // Its south-west and north-east sites.
+  }
+
+  var assembly = Assembly(design)
+  assembly.grow()
+  for supporter in assembly.supporters(Site(1, 1)) {
+    Console.print("held from the {supporter.side.name} by {supporter.glue}")
+  }
+}
+```
+```text
+held from the south by b
+held from the west by a
+```
+x grows to the east, and y to the north. Tiles don't rotate, a side that you leave out is bare, and glues match when their names do.
+
+## Generated designs
+`tiles.counter(bits, start = 0)` counts in binary, a row for each number, until all of its 1 to 63 bits are set. `tiles.rectangle(width, height)` builds a solid rectangle from width + height types. Both stop by themselves, and return a plain `Design` that you can read or change.
+
+```stet
+import lab/tiles { Assembly }
+
+fn main() {
+  design = tiles.counter(3, start: 4)
+  var assembly = Assembly(design)
+  assembly.grow()
+  Console.print(assembly.draw(design.boundary))
+}
+```
+```text
+111
+110
+101
+100
+```
+demo/main.stet goes on to trace a carry, and adds a faulty tile that causes races and a mismatch.
+
+## An assembly's calls
+| Call | What it does |
+|-|-|
+| `Assembly(design, random_seed = 0)` | Lays down the seed, or fails with a `DesignError`. Growth takes a random order, which `random_seed` repeats. |
+| `grow()` | Grows until it's finished. A design that never stops fills its boundary. |
+| `grow_by(count)`, `step()` | Attaches up to that many tiles, or one. `step` returns the site, or none when finished. |
+| `attach(site, name)` | Attaches the tile that you choose, or fails with an `AttachError`. |
+| `is_finished()` | Says whether no site inside the boundary accepts any tile. |
+| `open_sites()`, `qualifying(site)` | Where a tile could attach now, and which types could. |
+| `placements()` | Every tile with its supporters, in the order they attached. |
+| `tile_at(site)`, `tile_count()` | One tile's type, and the number of tiles. |
+| `supporters(site)` | The neighbors that a tile bonded to as it attached. |
+| `trace_support(site)` | The tile, its supporters, theirs and so on, back to the seed. |
+| `races()`, `race_at(site)` | The sites that were filled while several types qualified. |
+| `mismatches()` | The edges where two tiles touch with different glues, or with a glue against a bare side. |
+| `draw(view)` | A picture in text, with each type's `label`, and `+` for an open site. |
+
+Races describe one run. Another order may have races that this one didn't, so try several random seeds before you trust a design.
+
+Time and memory go by the number of tiles, and not by the boundary's size. A counter or a rectangle of a million tiles grows in about half a second. A step takes longer when many types share a glue on the same side, since each of them is tried.
+
+## What's proved
+These hold for every design that's accepted, in every order of growth.
+- An assembly starts as exactly its seed. Every other tile's matching glues reached the threshold when it attached.
+- No tile moves, changes or leaves, and none is outside the boundary.
+- The open sites are exactly the empty sites inside the boundary that accept some tile. `is_finished` is true exactly when there are none, and `grow` returns only then.
+- `attach` succeeds exactly when the site accepts the tile, and otherwise changes nothing.
+- A site is reported as a race exactly when several types qualified as it was filled. Its winner is right, and a type is among its contenders exactly if it qualified.
+- `supporters` gives exactly the sides where a tile bonded as it attached, each with the right site, glue and strength.
+- Every mismatched edge is reported, and no other.
+
+## What's only tested
+- Random designs are compared at each step with a plain model. That covers `placements`, `trace_support`, the names from `qualifying`, the details of each mismatch, the order of races and supporters, and that no report repeats an item.
+- The code and the proofs share the definitions of a boundary's inside and of the glue on a tile's side. The model doesn't, so it checks those too.
+- Counters of up to 6 bits from every start, and rectangles of up to 6 by 6, are grown with room to spare. They have the right shapes and numbers, with no races or mismatches.
+- Examples cover pictures, and which designs are refused.
+- That each call ends, and doesn't panic, isn't proved. The indexes and sums that aren't proved safe are checked at run time.
