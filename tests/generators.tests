@@ -49,6 +49,54 @@ test "the order of growth doesn't change a count" (random_seed: Int) {
   expect numbers_in(grow_cleanly(tiles.counter(5), random_seed)) == List.filled_by(32, y => Int(y))
 }
 
+// Expects a counter's first few rows to show the right numbers, and nothing to grow beside or below
+// them. A wide counter can't be grown to its end, so the boundary cuts it off above those rows.
+fn check_first_rows(bits: Int, start: Int, most_rows: Int, random_seed: Int = 0) {
+  design = tiles.counter(bits, start)
+  rows_after_first = Int((i128(1) << bits) - 1 - start)
+  expect design.boundary == Boundary(Site(0, 0), Site(bits - 1, rows_after_first))
+
+  top = min(rows_after_first, most_rows - 1)
+  window = Boundary(Site(-2, -2), Site(bits + 1, most_rows - 1))
+  var assembly = Assembly(Design { ..design, boundary: window }, random_seed)
+  assembly.grow()
+
+  expect assembly.tile_count() == bits * (top + 1)
+  expect assembly.races() == [] and assembly.mismatches() == []
+  picture = assembly.draw(Boundary(Site(0, 0), Site(bits - 1, top)))
+  expect numbers_in(picture) == List.filled_by(top + 1, y => start + y)
+}
+
+test "a wide counter carries into every place" {
+  place = each(0..63)
+  higher_bits = each(0, -1, 0x5555_5555_5555_5555) & Int.max_value() & (-2 <<% place)
+  just_before_carry = higher_bits | ((1 << place) - 1)
+
+  // The carry comes straight from the first row, and then from a row that the counter worked out.
+  check_first_rows(63, just_before_carry, most_rows: 3)
+  if place > 0 { check_first_rows(63, just_before_carry - 1, most_rows: 3) }
+}
+
+type Bits = Int where 1 <= it <= 63
+
+test "a counter of any width counts on from any start" (
+  bits: Bits,
+  pattern: u64,
+  random_seed: Int,
+) {
+  check_first_rows(bits, Int(pattern % (u64(1) << bits)), most_rows: 6, random_seed)
+}
+
+test "a counter of every width stops once its bits are set" {
+  bits = each(2..=63)
+  check_first_rows(bits, Int((i128(1) << bits) - 3), most_rows: 5)
+}
+
+test "twelve bits count all the way from 767" {
+  picture = grow_cleanly(tiles.counter(12, start: 767))
+  expect numbers_in(picture) == List.filled_by(4096 - 767, y => 767 + y)
+}
+
 test "the widest counter reaches the largest Int" {
   last = Int.max_value()
   expect numbers_in(grow_cleanly(tiles.counter(63, last - 2))) == [last - 2, last - 1, last]
