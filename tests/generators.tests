@@ -25,6 +25,34 @@ test "every small rectangle grows to its size" {
   expect rows == List.filled(height, width)
 }
 
+// Expects a rectangle of the size that was asked for, with each kind of tile in its place.
+fn check_rectangle(width: Int, height: Int, random_seed: Int = 0) {
+  design = tiles.rectangle(width, height)
+  expect design.boundary == Boundary(Site(0, 0), Site(width - 1, height - 1))
+  expect design.tiles.size == width + height
+
+  upper_row = "|{"#".repeat(width - 1)}\n"
+  bottom_row = "o{"-".repeat(width - 1)}"
+  expect grow_cleanly(design, random_seed) == upper_row.repeat(height - 1) + bottom_row
+}
+
+type Length = Int where 1 <= it <= 40
+
+test "a rectangle grows to its size in any order" (
+  width: Length,
+  height: Length,
+  random_seed: Int,
+) {
+  check_rectangle(width, height, random_seed)
+}
+
+test "a rectangle's arms can be long" {
+  long = each(10, 11, 100, 101, 256, 257, 1001, 70_000)
+  short = each(1, 2)
+  check_rectangle(long, short)
+  check_rectangle(short, long)
+}
+
 test "a rectangle with no area is refused" {
   length = each(0, -1, Int.min_value())
   expect tiles.rectangle(length, 3) fails tiles.EmptyRectangle {}
