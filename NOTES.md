@@ -20,5 +20,6 @@
 - A mismatch neither weakens a tile nor keeps it from attaching.
 - A matching glue of strength 0 is neither a supporter nor a mismatch.
 - Every bond that a tile makes as it attaches is a supporter, even if fewer would have held it.
+- A trace starts with the seed's tiles that it needs, in no particular order.
 - Types with different names race even if their glues are the same. A tile that's attached by hand can win a race too.
 - Each step picks evenly among the open sites, and then evenly among the types that qualify there. A stronger bond isn't likelier to win.

@@ -1,6 +1,6 @@
-// Small designs that several tests share.
+// Small designs and checks that several tests share.
 
-import tiles { Boundary, Design, Site, TileType }
+import tiles { Assembly, Boundary, Design, Placement, Site, TileType }
 
 // A square of four. The seed holds an arm on each of two sides, and the corner needs both arms.
 pub fn square() -> Design {
@@ -26,5 +26,16 @@ pub fn flood(seed: Site, boundary: Boundary) -> Design {
     threshold: 1,
     seed: Map.of_pairs([(seed, "water")]),
     boundary,
+  }
+}
+
+// Expects a trace's tiles alone, taken in its order, to attach again with the same supporters.
+pub fn check_regrows(design: Design, trace: [Placement]) {
+  seed_size = trace.count(placed => placed.step == 0)
+  seed = Map<Site, Text>.of(trace[..seed_size], placed => (placed.site, copy placed.tile))
+  var assembly = Assembly(Design { ..design, seed })
+  for placed in trace[seed_size..] {
+    assembly.attach(placed.site, placed.tile)
+    expect assembly.supporters(placed.site) == placed.supporters
   }
 }

@@ -5,6 +5,7 @@ import random
 import tiles {
   Assembly, Boundary, Design, Mismatch, Placement, Race, Side, Site, Supporter, TileType,
 }
+import ./designs { check_regrows }
 
 // The sites that the model looks at: the random designs' boundary, and a ring outside it.
 const sites: List<Site> = List.filled_by(36, i => Site(i % 6 - 1, i / 6 - 1))
@@ -143,7 +144,16 @@ fn grow_both(random_seed: Int) -> Model {
   expect assembly.placements() == model.placements
   expect assembly.races() == model.races
   expect has_same_items(assembly.mismatches(), model.mismatches())
-  expect sites.all(site => has_same_items(assembly.trace_support(site), model.trace_support(site)))
+  for site in sites {
+    trace = assembly.trace_support(site)
+    expected = model.trace_support(site)
+
+    // Only the seed's tiles share a step, so this fixes the order of all the others.
+    expect has_same_items(trace, expected)
+    expect trace.map(placed => placed.step) == expected.map(placed => placed.step)
+    if not trace.is_empty() { check_regrows(design, trace) }
+  }
+
   model
 }
 

@@ -1,5 +1,5 @@
 import tiles { Assembly, Design, Site, Supporter }
-import ./designs { square }
+import ./designs { check_regrows, square }
 
 // Attaches the square's tiles, the post first.
 fn built(design: Design) -> Assembly {
@@ -40,4 +40,16 @@ test "a trace goes back to the seed, and leaves out bystanders" {
   expect assembly.trace_support(Site(1, 1)) == assembly.placements()
   expect assembly.trace_support(Site(1, 0)).map(placed => placed.tile) == ["seed", "sill"]
   expect assembly.trace_support(Site(4, 4)) == []
+}
+
+test "a long trace is in the order of attachment, and grows again" (random_seed: Int) {
+  // A tile of a rectangle rests on every tile to its south and west, and on no other.
+  design = tiles.rectangle(24, 20)
+  var assembly = Assembly(design, random_seed)
+  assembly.grow()
+
+  trace = assembly.trace_support(Site(20, 15))
+  expect trace
+    == assembly.placements().filter(placed => placed.site.x <= 20 and placed.site.y <= 15)
+  check_regrows(design, trace)
 }
