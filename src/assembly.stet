@@ -29,6 +29,8 @@ pub AttachError is Shown {
 // Checks a design and lays down its seed. Growth takes a random order, and the same random_seed
 // gives the same order.
 pub fn Assembly.new(design: Design, random_seed: Int = 0) -> Assembly fails DesignError {
+  claim succeeds == design.is_valid()
+  claim if fails error { design.has_fault(error) }
   claim if succeeds { result.board.is_start_of(design) }
 
   board = Board(design)

@@ -29,6 +29,7 @@ pub type Board {
   claim every method { keeps_tiles(old self, self) }
 
 pub fn Board.new(design: Design) -> Board {
+  claim succeeds == design.is_valid()
   claim if succeeds { result.is_start_of(design) }
 
   tile_set = TileSet(design.tiles, design.strengths, design.threshold)

@@ -52,3 +52,65 @@ pub DesignError is Shown {
     }
   }
 }
+
+// Whether a design has none of the faults that it may be refused for.
+pub spec fn Design.is_valid(self) -> Bool {
+  is_valid_tile_set(@tiles, @strengths, @threshold)
+    and not @seed.is_empty()
+    and every site, name in @seed { has_type(@tiles, name) and @boundary.contains(site) }
+}
+
+// Whether a design really has the fault that an error names.
+pub spec fn Design.has_fault(self, error: DesignError) -> Bool {
+  match error {
+    :empty_seed => @seed.is_empty()
+    :unknown_seed_tile(name) => not has_type(@tiles, name) and any _, used in @seed { used == name }
+    :seed_outside_boundary(site) => @seed.has(site) and not @boundary.contains(site)
+    else => has_tile_set_fault(@tiles, @strengths, @threshold, error)
+  }
+}
+
+pub spec fn has_tile_set_fault(
+  tiles: [TileType],
+  strengths: Map<Text, Int>,
+  threshold: Int,
+  error: DesignError,
+) -> Bool {
+  match error {
+    :threshold_too_low(given) => given == threshold and threshold < 1
+    :negative_strength(glue) => strengths.get(glue) is some(strength) and strength < 0
+    :unknown_glue(glue) => not strengths.has(glue) and any tile in tiles {
+      any side: Side { tile.glue(side) == glue }
+    }
+    :duplicate_tile(name) => any j in 0..tiles.size {
+      tiles[j].name == name and has_type(tiles[..j], name)
+    }
+    :empty_seed | :unknown_seed_tile(_) | :seed_outside_boundary(_) => false
+  }
+}
+
+pub spec fn is_valid_tile_set(
+  tiles: [TileType],
+  strengths: Map<Text, Int>,
+  threshold: Int,
+) -> Bool {
+  threshold >= 1 and has_valid_glues(tiles, strengths) and has_distinct_names(tiles)
+}
+
+pub spec fn has_valid_glues(tiles: [TileType], strengths: Map<Text, Int>) -> Bool {
+  (every _, strength in strengths { strength >= 0 }) and every tile in tiles {
+    every side: Side {
+      if tile.glue(side) is some(glue) { strengths.has(glue) }
+    }
+  }
+}
+
+pub spec fn has_distinct_names(tiles: [TileType]) -> Bool {
+  every j in 0..tiles.size {
+    every i in 0..j { tiles[i].name != tiles[j].name }
+  }
+}
+
+pub spec fn has_type(tiles: [TileType], name: Str) -> Bool {
+  any tile in tiles { tile.name == name }
+}

@@ -1,6 +1,8 @@
 // A checked set of tile types, which says which of them would stick among given glues.
 
-import ./design { DesignError, TileType }
+import ./design {
+  DesignError, TileType, has_distinct_names, has_type, has_valid_glues, is_valid_tile_set,
+}
 import ./grid { Side }
 
 // The glues that a site's neighbors turn toward it, in the order of Side.all. It has none where
@@ -16,8 +18,7 @@ pub type TileSet {
   by_glue: [GlueIndex; 4],
 }
   claim @threshold >= 1
-  claim every name, id in @by_name { id < @types.size and @types[id].name == name }
-  claim every id, tile in @types { @by_name.get(tile.name) == id }
+  claim is_name_index(@by_name, @types)
   claim every side: Side { is_index(@by_glue[Int(side)], @types, side) }
 
 // For one side, the types that have each glue there.
@@ -28,6 +29,7 @@ pub fn TileSet.new(
   take strengths: Map<Text, Int>,
   threshold: Int,
 ) -> TileSet {
+  claim succeeds == is_valid_tile_set(old types, old strengths, threshold)
   claim if succeeds {
     result.types == old types
       and result.strengths == old strengths
@@ -49,6 +51,8 @@ pub fn TileSet.new(
 }
 
 fn check_glues(types: [TileType], strengths: Map<Text, Int>) {
+  claim succeeds == has_valid_glues(types, strengths)
+
   // A glue that repelled could leave a tile in place that no longer holds.
   for glue, strength in strengths {
     if strength < 0 { fail DesignError.negative_strength(glue) }
@@ -65,8 +69,13 @@ fn check_glues(types: [TileType], strengths: Map<Text, Int>) {
 }
 
 fn index_names(types: [TileType]) -> Map<Text, Size> {
+  claim succeeds == has_distinct_names(types)
+  claim if succeeds { is_name_index(result, types) }
+
   var ids = Map<Text, Size>()
   for id, tile in types {
+    invariant is_name_index(ids, types[..id])
+
     if ids.has(tile.name) { fail DesignError.duplicate_tile(tile.name) }
     ids[tile.name] = id
   }
@@ -88,6 +97,7 @@ fn index_glues(types: [TileType], side: Side) -> GlueIndex {
 }
 
 pub fn TileSet.find(self, name: Str) -> Size? {
+  claim (result is not none) == has_type(@types, name)
   claim if result is some(id) { id < @types.size }
   claim every id, tile in @types { (result == id) == (tile.name == name) }
 
@@ -155,6 +165,11 @@ pub spec fn TileSet.reaches_threshold(self, tile: TileType, facing: Facing) -> B
 
 pub spec fn TileSet.matching_strength(self, own: Str?, other: Str?) -> Int {
   if own is some(glue) and other == glue { @strengths.get(glue) else 0 } else { 0 }
+}
+
+spec fn is_name_index(ids: Map<Text, Size>, types: [TileType]) -> Bool {
+  (every name, id in ids { id < types.size and types[id].name == name })
+    and every id, tile in types { ids.get(tile.name) == id }
 }
 
 spec fn is_index(index: GlueIndex, types: [TileType], side: Side) -> Bool {
