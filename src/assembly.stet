@@ -3,8 +3,8 @@
 part mismatches, picture, races, support
 
 import random
-import ./board { Board, glue_at, keeps_tiles }
-import ./design { Design, DesignError, TileType }
+import ./board { Board, adds_one, glue_at, keeps_tiles }
+import ./design { Design, DesignError, TileType, has_type }
 import ./grid { Boundary, Side, Site }
 
 pub type Assembly { board: Board, open: Set<Site>, rng: random.Rng }
@@ -63,20 +63,42 @@ fn find_open(board: Board) -> Set<Site> {
 }
 
 // Returns the number of tiles, including the seed's.
-pub fn Assembly.tile_count(self) -> Size { @board.placed.size }
+pub fn Assembly.tile_count(self) -> Size {
+  claim result == @board.placed.values().count(placed => placed.step == 0) + @board.steps
+
+  @board.placed.size
+}
 
 // Returns the name of the type of the tile at a site.
-pub fn Assembly.tile_at(self, site: Site) -> Str? { @name_of((try @board.placed.get(site)).tile) }
+pub fn Assembly.tile_at(self, site: Site) -> Str? {
+  claim (result is not none) == @board.placed.has(site)
+  claim if @board.placed.get(site) is some(placed) {
+    result == @board.tile_set.types[placed.tile].name
+  }
+
+  @name_of((try @board.placed.get(site)).tile)
+}
 
 // Returns every site that accepts some tile now, in no particular order.
 pub fn Assembly.open_sites(self) -> List<Site> {
   claim every site: Site { result.has(site) == @board.is_open(site) }
+  claim every j in 0..result.size {
+    every i in 0..j { result[i] != result[j] }
+  }
 
   @open.keys()
 }
 
 // Returns the names of the types that could attach at a site now, in the design's order.
-pub fn Assembly.qualifying(self, site: Site) -> List<Text> { @names_of(@board.qualifying(site)) }
+pub fn Assembly.qualifying(self, site: Site) -> List<Text> {
+  claim every id, tile in @board.tile_set.types {
+    result.has(tile.name) == @board.accepts(site, id)
+  }
+
+  claim @board.tile_set.is_in_order(result)
+
+  @names_of(@board.qualifying(site))
+}
 
 // Says whether no site inside the boundary accepts any tile.
 pub fn Assembly.is_finished(self) -> Bool {
@@ -92,6 +114,17 @@ pub fn Assembly.attach(edit self, site: Site, name: Str) fails AttachError {
   }
 
   claim if succeeds { @tile_at(site) == name } else { identical(self, old self) }
+  claim if succeeds { adds_one(old @board, @board, site) }
+  claim if fails error {
+    match error {
+      :unknown_tile => not has_type(@board.tile_set.types, name)
+      :outside_boundary => not @board.boundary.contains(site)
+      :occupied => @board.placed.has(site)
+      :too_weak => has_type(@board.tile_set.types, name)
+        and @board.boundary.contains(site)
+        and not @board.placed.has(site)
+    }
+  }
 
   tile = @board.tile_set.find(name) else fail :unknown_tile
   if not @board.boundary.contains(site) { fail :outside_boundary }
@@ -106,7 +139,7 @@ pub fn Assembly.step(edit self) -> ignorable Site? {
   claim (result is none) == (old self).is_finished()
   claim if result is some(site) {
     (old @board).is_open(site)
-      and @board.placed.has(site)
+      and adds_one(old @board, @board, site)
       and @tile_count() == (old self).tile_count() + 1
   } else {
     identical(self, old self)

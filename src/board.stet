@@ -3,7 +3,7 @@
 
 import ./design { Design, DesignError }
 import ./grid { Boundary, Side, Site }
-import ./tile_set { Facing, TileSet }
+import ./tile_set { Facing, TileSet, is_increasing }
 
 // The seed's tiles have step 0, and the others count from 1 in the order in which they attached.
 pub data Placed { tile: Size, step: Size }
@@ -15,6 +15,12 @@ pub type Board {
   pub readonly steps: Size,
 }
   claim every _, entry in @placed { entry.tile < @tile_set.types.size and entry.step <= @steps }
+  // The seed's tiles come first, and then one tile for each step, in order.
+  claim @steps < @placed.size
+  claim every at, entry in @placed.entry_list() {
+    entry.value.step == max(0, at + 1 - (@placed.size - @steps))
+  }
+  claim @placed.values().count(entry => entry.step == 0) == @placed.size - @steps
   // No tile lies outside the boundary.
   claim every site, _ in @placed { @boundary.contains(site) }
   // Apart from the seed, each tile is held strongly enough by tiles that were there before it.
@@ -68,6 +74,7 @@ fn Board.is_vacant(self, site: Site) -> Bool { @boundary.contains(site) and not 
 pub fn Board.qualifying(self, site: Site) -> List<Size> {
   claim every tile: Size { result.has(tile) == @accepts(site, tile) }
   claim result.is_empty() == not @is_open(site)
+  claim is_increasing(result)
 
   if @is_vacant(site) { @tile_set.qualifying(@facing(site, @steps)) } else { [] }
 }
@@ -148,6 +155,16 @@ pub spec fn Board.is_start_of(self, design: Design) -> Bool {
     and (every site, _ in @placed { design.seed.has(site) })
     and every site, name in design.seed {
       @placed.get(site) is some(entry) and @tile_set.types[entry.tile].name == name
+    }
+}
+
+// Whether a board has gained a tile at this site, as its latest step, and no other.
+pub spec fn adds_one(before: Board, after: Board, site: Site) -> Bool {
+  not before.placed.has(site)
+    and after.placed.get(site)?.step == before.steps + 1
+    and after.placed.size == before.placed.size + 1
+    and every other: Site {
+      other == site or after.placed.get(other) == before.placed.get(other)
     }
 }
 

@@ -14,6 +14,9 @@ pub data TileType {
 }
 
 pub fn TileType.glue(self, side: Side) -> Str? {
+  // The other claims rest on this function, so it has one of its own.
+  claim result == [@north, @east, @south, @west][Int(side)]
+
   match side {
     :north => try @north
     :east => try @east

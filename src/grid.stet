@@ -56,5 +56,12 @@ pub fn Boundary.new(south_west: Site, north_east: Site) -> Boundary {
 }
 
 pub fn Boundary.contains(self, site: Site) -> Bool {
+  // The other claims rest on this function, so it has one of its own.
+  claim result
+    == not (site.x < @south_west.x
+      or site.y < @south_west.y
+      or site.x > @north_east.x
+      or site.y > @north_east.y)
+
   @south_west.x <= site.x <= @north_east.x and @south_west.y <= site.y <= @north_east.y
 }

@@ -19,10 +19,22 @@ pub data Supporter {
 
 // Returns the whole structure: the seed, and then the other tiles in the order they attached.
 pub fn Assembly.placements(self) -> List<Placement> {
+  claim result.size == @tile_count()
+  claim every site: Site {
+    result.any(found => found.site == site) == @board.placed.has(site)
+  }
+
+  claim every found in result { @is_placed(found) }
+
+  // The seed comes first, and the steps after it count up by one.
+  claim every at, found in result { found.step == max(0, at + 1 - (result.size - @board.steps)) }
+
   @board.placed.map((site, _) => @placement(site))
 }
 
 fn Assembly.placement(self, site: Site) -> Placement {
+  claim result.site == site and @is_placed(result)
+
   placed = @board.placed[site]
   Placement { site, tile: @name_of(placed.tile), step: placed.step, supporters: @supporters(site) }
 }
@@ -30,11 +42,7 @@ fn Assembly.placement(self, site: Site) -> Placement {
 // Returns a tile's supporters, clockwise from the north. An empty site has none, and nor does a
 // tile of the seed.
 pub fn Assembly.supporters(self, site: Site) -> List<Supporter> {
-  claim every side: Side {
-    result.any(found => found.side == side) == (@support(site, side) > 0)
-  }
-
-  claim every found in result { @describes(site, found) }
+  claim @are_supporters(site, result)
 
   Side.all.filter_map(side => @supporter(site, side))
 }
@@ -73,6 +81,25 @@ pub fn Assembly.trace_support(self, site: Site) -> List<Placement> {
 pub spec fn Assembly.support(self, site: Site, side: Side) -> Int {
   own = glue_at(@board.tile_set, @board.placed, site, side, @board.steps)
   @board.tile_set.matching_strength(own, @board.faced(site)[Int(side)])
+}
+
+// Whether a placement gives its site's tile, step and supporters.
+pub spec fn Assembly.is_placed(self, placement: Placement) -> Bool {
+  @board.placed.get(placement.site) is some(placed)
+    and placement.tile == @board.tile_set.types[placed.tile].name
+    and placement.step == placed.step
+    and @are_supporters(placement.site, placement.supporters)
+}
+
+// Whether a list has each bond that a tile made as it attached, once, and clockwise from the north.
+pub spec fn Assembly.are_supporters(self, site: Site, supporters: [Supporter]) -> Bool {
+  (every side: Side {
+    supporters.any(found => found.side == side) == (@support(site, side) > 0)
+  })
+    and (every found in supporters { @describes(site, found) })
+    and every j in 0..supporters.size {
+      every i in 0..j { Int(supporters[i].side) < Int(supporters[j].side) }
+    }
 }
 
 pub spec fn Assembly.describes(self, site: Site, supporter: Supporter) -> Bool {

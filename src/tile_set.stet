@@ -167,6 +167,13 @@ pub spec fn TileSet.matching_strength(self, own: Str?, other: Str?) -> Int {
   if own is some(glue) and other == glue { @strengths.get(glue) else 0 } else { 0 }
 }
 
+// Whether each name is a type's, and they're in the order of declaration, with none repeated.
+pub spec fn TileSet.is_in_order(self, names: [Text]) -> Bool {
+  (every name in names { has_type(@types, name) }) and every j in 0..names.size {
+    every i in 0..j { (@find(names[i]) else 0) < (@find(names[j]) else 0) }
+  }
+}
+
 spec fn is_name_index(ids: Map<Text, Size>, types: [TileType]) -> Bool {
   (every name, id in ids { id < types.size and types[id].name == name })
     and every id, tile in types { ids.get(tile.name) == id }
@@ -189,7 +196,7 @@ spec fn matches_before(tile: TileType, facing: Facing, sides: Int) -> Bool {
     or (sides > 3 and facing[3] is not none and tile.glue(:west) == facing[3])
 }
 
-spec fn is_increasing(ids: [Size]) -> Bool {
+pub spec fn is_increasing(ids: [Size]) -> Bool {
   every j in 0..ids.size {
     every i in 0..j { ids[i] < ids[j] }
   }
