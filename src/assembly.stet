@@ -5,7 +5,7 @@ part mismatches, picture, races, support
 import random
 import ./board { Board, adds_one, glue_at, keeps_tiles }
 import ./design { Design, DesignError, TileType, has_type }
-import ./grid { Boundary, Side, Site }
+import ./grid { Boundary, Side, Site, is_across }
 
 pub type Assembly { board: Board, open: Set<Site>, rng: random.Rng }
   // The open sites are exactly those that accept some tile.

@@ -13,12 +13,22 @@ pub data Mismatch {
 
 // Returns every mismatched edge, including those within the seed.
 pub fn Assembly.mismatches(self) -> List<Mismatch> {
-  claim every found in result { @is_mismatched(found.site, found.side) }
+  claim every found in result {
+    @is_mismatched(found.site, found.side) and @describes_edge(found)
+  }
+
   claim every site: Site {
     every side: Side {
       if @is_mismatched(site, side) {
         result.any(found => found.site == site and found.side == side)
       }
+    }
+  }
+
+  // No edge is reported twice.
+  claim every j in 0..result.size {
+    every i in 0..j {
+      result[i].site != result[j].site or result[i].side != result[j].side
     }
   }
 
@@ -43,6 +53,19 @@ pub spec fn Assembly.is_mismatched(self, site: Site, side: Side) -> Bool {
   match side {
     :north => types[here.tile].north != types[there.tile].south
     :east => types[here.tile].east != types[there.tile].west
+    :south | :west => false
+  }
+}
+
+// Whether a mismatch names the site across its edge, and the glues on both sides of it.
+pub spec fn Assembly.describes_edge(self, found: Mismatch) -> Bool {
+  here = @board.placed.get(found.site) else return false
+  there = @board.placed.get(found.neighbor) else return false
+  types = @board.tile_set.types
+  is_across(found.site, found.side, found.neighbor) and match found.side {
+    :north =>
+      found.glue == types[here.tile].north and found.neighbor_glue == types[there.tile].south
+    :east => found.glue == types[here.tile].east and found.neighbor_glue == types[there.tile].west
     :south | :west => false
   }
 }

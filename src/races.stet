@@ -16,6 +16,9 @@ pub fn Assembly.races(self) -> List<Race> {
   }
 
   claim every race in result { @is_accurate(race) }
+  claim every j in 0..result.size {
+    every i in 0..j { result[i].step < result[j].step }
+  }
 
   @board.placed.filter_map((site, _) => @race_at(site))
 }
@@ -47,6 +50,8 @@ pub spec fn Assembly.is_accurate(self, race: Race) -> Bool {
   @board.placed.get(race.site) is some(placed)
     and race.step == placed.step
     and race.winner == @board.tile_set.types[placed.tile].name
+    and race.contenders.has(race.winner)
+    and @board.tile_set.is_in_order(race.contenders)
     and every tile in @board.tile_set.types {
       race.contenders.has(tile.name) == @qualified(race.site, tile)
     }
