@@ -20,9 +20,7 @@ pub data Supporter {
 // Returns the whole structure: the seed, and then the other tiles in the order they attached.
 pub fn Assembly.placements(self) -> List<Placement> {
   claim result.size == @tile_count()
-  claim every site: Site {
-    result.any(found => found.site == site) == @board.placed.has(site)
-  }
+  claim every site: Site { lists(result, site) == @board.placed.has(site) }
 
   claim every found in result { @is_placed(found) }
 
@@ -61,20 +59,111 @@ fn Assembly.supporter(self, site: Site, side: Side) -> Supporter? {
 // Returns a tile, its supporters, theirs and so on back to the seed, in the order they attached.
 // Those alone are enough to grow the tile again. The list is empty if the site is.
 pub fn Assembly.trace_support(self, site: Site) -> List<Placement> {
+  claim terminates
+  claim if @board.placed.has(site) { @is_trace(site, result) } else { result.is_empty() }
+  claim every j in 0..result.size {
+    every i in 0..j { result[i].step <= result[j].step }
+  }
+
+  // No tile comes before one that it needs.
+  claim every at, placement in result {
+    every supporter in placement.supporters { lists(result[..at], supporter.site) }
+  }
+
   if not @board.placed.has(site) { return [] }
+
+  var found = @gather_support(site)
+  found.sort_by_int(placement => placement.step)
+  proof supporters_come_first(self, site, found)
+  found
+}
+
+// Returns the tiles of a trace, in no particular order.
+fn Assembly.gather_support(self, site: Site) -> List<Placement> {
+  require @board.placed.has(site)
+  claim terminates
+  claim @is_trace(site, result)
 
   var seen = Set.of([site]), waiting: List<Site> = [site], found = List<Placement>()
   while waiting.pop() is some(next) {
+    invariant every other in seen { @board.placed.has(other) }
+    invariant every other: Site {
+      seen.has(other) == (waiting.has(other) or lists(found, other))
+    }
+
+    invariant every other in waiting { not lists(found, other) }
+    invariant waiting.all_distinct(other => other)
+    invariant found.all_distinct(done => done.site)
+    invariant every done in found { @is_placed(done) }
+    invariant every other: Site {
+      seen.has(other) == (other == site or supports_any(found, other))
+    }
+
+    invariant seen.size == waiting.size + found.size
+    decreases @board.placed.size - found.size
+
+    proof pigeonhole(seen.keys(), other => other, @board.placed.keys())
     placement = @placement(next)
-    for supporter in placement.supporters {
+    for at, supporter in placement.supporters {
+      invariant every other in seen { @board.placed.has(other) }
+      invariant every other: Site {
+        seen.has(other) == (other == next or waiting.has(other) or lists(found, other))
+      }
+
+      invariant every other in waiting { other != next and not lists(found, other) }
+      invariant waiting.all_distinct(other => other)
+      invariant every other: Site {
+        seen.has(other)
+          == (other == site
+            or supports_any(found, other)
+            or placement.supporters[..at].any(held => held.site == other))
+      }
+
+      invariant seen.size == waiting.size + found.size + 1
+
       if seen.add(supporter.site) { waiting.push(supporter.site) }
     }
 
     found.push(placement)
   }
 
-  found.sort_by_int(placement => placement.step)
   found
+}
+
+proof fn supporters_come_first(assembly: Assembly, site: Site, trace: [Placement]) {
+  require assembly.is_trace(site, trace)
+  require every j in 0..trace.size {
+    every i in 0..j { trace[i].step <= trace[j].step }
+  }
+
+  claim every at, placement in trace {
+    every supporter in placement.supporters { lists(trace[..at], supporter.site) }
+  } by {
+    prove supports_any(trace, supporter.site)
+    prove lists(trace, supporter.site)
+    prove assembly.describes(placement.site, supporter)
+  }
+}
+
+// Whether a list has the tile at a site and every supporter of a tile that it has, once each, and
+// no others.
+pub spec fn Assembly.is_trace(self, site: Site, trace: [Placement]) -> Bool {
+  (every other: Site {
+    lists(trace, other) == (other == site or supports_any(trace, other))
+  })
+    and (every placement in trace { @is_placed(placement) })
+    and trace.all_distinct(placement => placement.site)
+}
+
+pub spec fn lists(placements: [Placement], site: Site) -> Bool {
+  any placement in placements { placement.site == site }
+}
+
+// Whether the tile at a site is a supporter of one of these.
+pub spec fn supports_any(placements: [Placement], site: Site) -> Bool {
+  any placement in placements {
+    placement.supporters.any(supporter => supporter.site == site)
+  }
 }
 
 // The strength of the bond that a tile made on one side as it attached.
@@ -106,4 +195,7 @@ pub spec fn Assembly.describes(self, site: Site, supporter: Supporter) -> Bool {
   site.neighbor(supporter.side) == supporter.site
     and @board.faced(site)[Int(supporter.side)] == supporter.glue
     and @support(site, supporter.side) == supporter.strength
+    and @board.placed.get(supporter.site) is some(earlier)
+    and @board.placed.get(site) is some(later)
+    and earlier.step < later.step
 }
