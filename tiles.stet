@@ -29,6 +29,8 @@ pub type EmptyRectangle = rectangles.EmptyRectangle
 // Returns a design of width + height tile types, which grows north and east from (0, 0) into a
 // solid rectangle, and stops by itself. Its boundary fits exactly.
 pub fn rectangle(width: Int, height: Int) -> Design fails EmptyRectangle {
+  claim never panics
+
   rectangles.design(width, height)
 }
 
@@ -37,5 +39,7 @@ pub type CounterError = counters.CounterError
 // Returns a design of bits + 8 tile types, which counts in binary until every bit is 1, and stops
 // by itself. Row y shows start + y, with its highest bit at x = 0. Its boundary fits exactly.
 pub fn counter(bits: Int, start: Int = 0) -> Design fails CounterError {
+  claim never panics
+
   counters.design(bits, start)
 }

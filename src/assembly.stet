@@ -5,7 +5,8 @@ part mismatches, picture, races, support
 import random
 import ./board { Board, adds_one, glue_at, keeps_tiles }
 import ./design { Design, DesignError, TileType, has_type }
-import ./grid { Boundary, Side, Site, is_across }
+import ./grid { Boundary, Side, Site, area_is_enough, is_across }
+import ./tile_set { is_increasing }
 
 pub type Assembly { board: Board, open: Set<Site>, rng: random.Rng }
   // The open sites are exactly those that accept some tile.
@@ -29,6 +30,7 @@ pub AttachError is Shown {
 // Checks a design and lays down its seed. Growth takes a random order, and the same random_seed
 // gives the same order.
 pub fn Assembly.new(design: Design, random_seed: Int = 0) -> Assembly fails DesignError {
+  claim never panics
   claim succeeds == design.is_valid()
   claim if fails error { design.has_fault(error) }
   claim if succeeds { result.board.is_start_of(design) }
@@ -64,6 +66,7 @@ fn find_open(board: Board) -> Set<Site> {
 
 // Returns the number of tiles, including the seed's.
 pub fn Assembly.tile_count(self) -> Size {
+  claim never panics
   claim result == @board.placed.values().count(placed => placed.step == 0) + @board.steps
 
   @board.placed.size
@@ -71,6 +74,7 @@ pub fn Assembly.tile_count(self) -> Size {
 
 // Returns the name of the type of the tile at a site.
 pub fn Assembly.tile_at(self, site: Site) -> Str? {
+  claim never panics
   claim (result is not none) == @board.placed.has(site)
   claim if @board.placed.get(site) is some(placed) {
     result == @board.tile_set.types[placed.tile].name
@@ -81,6 +85,7 @@ pub fn Assembly.tile_at(self, site: Site) -> Str? {
 
 // Returns every site that accepts some tile now, in no particular order.
 pub fn Assembly.open_sites(self) -> List<Site> {
+  claim never panics
   claim every site: Site { result.has(site) == @board.is_open(site) }
   claim every j in 0..result.size {
     every i in 0..j { result[i] != result[j] }
@@ -91,6 +96,7 @@ pub fn Assembly.open_sites(self) -> List<Site> {
 
 // Returns the names of the types that could attach at a site now, in the design's order.
 pub fn Assembly.qualifying(self, site: Site) -> List<Text> {
+  claim never panics
   claim every id, tile in @board.tile_set.types {
     result.has(tile.name) == @board.accepts(site, id)
   }
@@ -102,6 +108,7 @@ pub fn Assembly.qualifying(self, site: Site) -> List<Text> {
 
 // Says whether no site inside the boundary accepts any tile.
 pub fn Assembly.is_finished(self) -> Bool {
+  claim never panics
   claim result == every site: Site { not @board.is_open(site) }
 
   @open.is_empty()
@@ -109,6 +116,7 @@ pub fn Assembly.is_finished(self) -> Bool {
 
 // Attaches the tile that the caller chooses. A refusal changes nothing.
 pub fn Assembly.attach(edit self, site: Site, name: Str) fails AttachError {
+  claim never panics
   claim succeeds == any id, tile in @board.tile_set.types {
     tile.name == name and (old @board).accepts(site, id)
   }
@@ -136,6 +144,7 @@ pub fn Assembly.attach(edit self, site: Site, name: Str) fails AttachError {
 // Picks an open site at random, attaches one of the types that qualify there, and returns the
 // site. Returns none if growth is finished.
 pub fn Assembly.step(edit self) -> ignorable Site? {
+  claim never panics
   claim (result is none) == (old self).is_finished()
   claim if result is some(site) {
     (old @board).is_open(site)
@@ -156,13 +165,21 @@ pub fn Assembly.step(edit self) -> ignorable Site? {
 // Grows until it's finished. A design that never stops by itself will fill its boundary, so use
 // grow_by if that may be too large.
 pub fn Assembly.grow(edit self) {
+  claim never panics
+  claim terminates
   claim @is_finished()
 
-  while not @is_finished() { @step() }
+  while not @is_finished() {
+    decreases @board.boundary.area() - @board.placed.size
+
+    @step()
+    proof area_is_enough(@board.boundary, @board.placed.keys())
+  }
 }
 
 // Attaches this many tiles, or fewer if growth finishes first.
 pub fn Assembly.grow_by(edit self, count: Size) {
+  claim never panics
   claim @tile_count() <= (old self).tile_count() + count
   claim @tile_count() == (old self).tile_count() + count or @is_finished()
 
@@ -181,6 +198,7 @@ fn Assembly.place(edit self, site: Site, tile: Size) {
 
 // A tile can only change what its four neighbors accept.
 fn refresh_around(edit open: Set<Site>, board: Board, site: Site) {
+  claim never panics
   claim every other: Site {
     open.has(other)
       == if site.touches(other) { board.is_open(other) } else { (old open).has(other) }
@@ -198,4 +216,11 @@ fn refresh_around(edit open: Set<Site>, board: Board, site: Site) {
 
 fn Assembly.name_of(self, tile: Size) -> Str { @board.tile_set.types[tile].name }
 
-fn Assembly.names_of(self, tiles: [Size]) -> List<Text> { tiles.map(tile => copy @name_of(tile)) }
+fn Assembly.names_of(self, tiles: [Size]) -> List<Text> {
+  claim result.size == tiles.size
+  claim every at, tile in tiles { result[at] == @board.tile_set.types[tile].name }
+  claim every id, tile in @board.tile_set.types { result.has(tile.name) == tiles.has(id) }
+  claim if is_increasing(tiles) { @board.tile_set.is_in_order(result) }
+
+  tiles.map(tile => copy @name_of(tile))
+}

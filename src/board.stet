@@ -72,6 +72,7 @@ fn Board.is_vacant(self, site: Site) -> Bool { @boundary.contains(site) and not 
 
 // Returns the types that could attach at a site now.
 pub fn Board.qualifying(self, site: Site) -> List<Size> {
+  claim never panics
   claim every tile: Size { result.has(tile) == @accepts(site, tile) }
   claim result.is_empty() == not @is_open(site)
   claim is_increasing(result)

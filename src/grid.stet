@@ -65,3 +65,29 @@ pub fn Boundary.contains(self, site: Site) -> Bool {
 
   @south_west.x <= site.x <= @north_east.x and @south_west.y <= site.y <= @north_east.y
 }
+
+pub spec fn Boundary.area(self) -> Int { @width() * @height() }
+
+spec fn Boundary.width(self) -> Int { max(0, @north_east.x - @south_west.x + 1) }
+
+spec fn Boundary.height(self) -> Int { max(0, @north_east.y - @south_west.y + 1) }
+
+// Numbers the sites inside a boundary, a row at a time.
+spec fn Boundary.number_of(self, site: Site) -> Int {
+  (site.y - @south_west.y) * @width() + (site.x - @south_west.x)
+}
+
+// A boundary has no more sites than its area, which is why growth ends.
+pub proof fn area_is_enough(boundary: Boundary, sites: [Site]) {
+  require sites.all_distinct(site => site), every site in sites { boundary.contains(site) }
+  claim sites.size <= boundary.area()
+
+  prove every site in sites { 0 <= boundary.number_of(site) < boundary.area() }
+  prove every one in sites {
+    every other in sites {
+      if boundary.number_of(one) == boundary.number_of(other) { one == other }
+    }
+  }
+
+  pigeonhole_in_range(sites, site => boundary.number_of(site), 0, boundary.area())
+}

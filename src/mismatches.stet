@@ -13,6 +13,7 @@ pub data Mismatch {
 
 // Returns every mismatched edge, including those within the seed.
 pub fn Assembly.mismatches(self) -> List<Mismatch> {
+  claim never panics
   claim every found in result {
     @is_mismatched(found.site, found.side) and @describes_edge(found)
   }

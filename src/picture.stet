@@ -5,6 +5,8 @@ part of assembly
 // Draws one character for each site in the view, with north at the top: a tile's label, + for an
 // open site, and . for any other. The last row has no newline.
 pub fn Assembly.draw(self, view: Boundary) -> Text {
+  claim never panics
+
   var rows = List<Text>()
   for y in view.south_west.y..=view.north_east.y {
     var row = ""

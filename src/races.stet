@@ -11,6 +11,7 @@ pub data Race {
 
 // Returns every site that was filled while several types qualified, in the order they were filled.
 pub fn Assembly.races(self) -> List<Race> {
+  claim never panics
   claim every site: Site {
     result.any(race => race.site == site) == @was_contested(site)
   }
@@ -25,12 +26,18 @@ pub fn Assembly.races(self) -> List<Race> {
 
 // Returns the race for one site, if there was one. Call it after each step to stop at the first.
 pub fn Assembly.race_at(self, site: Site) -> Race? {
+  claim never panics
   claim (result is not none) == @was_contested(site)
   claim if result is some(race) { race.site == site and @is_accurate(race) }
 
   placed = try @board.placed.get(site)
   tiles = @board.tile_set.qualifying(@board.facing(site, placed.step - 1))
   if tiles.size < 2 { return none }
+
+  // The first two are different types, and both qualified.
+  prove tiles[0] < tiles[1]
+    and @qualified(site, @board.tile_set.types[tiles[0]])
+    and @qualified(site, @board.tile_set.types[tiles[1]])
   Race { site, step: placed.step, winner: @name_of(placed.tile), contenders: @names_of(tiles) }
 }
 

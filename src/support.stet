@@ -19,6 +19,7 @@ pub data Supporter {
 
 // Returns the whole structure: the seed, and then the other tiles in the order they attached.
 pub fn Assembly.placements(self) -> List<Placement> {
+  claim never panics
   claim result.size == @tile_count()
   claim every site: Site { lists(result, site) == @board.placed.has(site) }
 
@@ -40,6 +41,7 @@ fn Assembly.placement(self, site: Site) -> Placement {
 // Returns a tile's supporters, clockwise from the north. An empty site has none, and nor does a
 // tile of the seed.
 pub fn Assembly.supporters(self, site: Site) -> List<Supporter> {
+  claim never panics
   claim @are_supporters(site, result)
 
   Side.all.filter_map(side => @supporter(site, side))
@@ -59,6 +61,7 @@ fn Assembly.supporter(self, site: Site, side: Side) -> Supporter? {
 // Returns a tile, its supporters, theirs and so on back to the seed, in the order they attached.
 // Those alone are enough to grow the tile again. The list is empty if the site is.
 pub fn Assembly.trace_support(self, site: Site) -> List<Placement> {
+  claim never panics
   claim terminates
   claim if @board.placed.has(site) { @is_trace(site, result) } else { result.is_empty() }
   claim every j in 0..result.size {

@@ -18,6 +18,7 @@ pub type TileSet {
   by_glue: [GlueIndex; 4],
 }
   claim @threshold >= 1
+  claim has_valid_glues(@types, @strengths)
   claim is_name_index(@by_name, @types)
   claim every side: Side { is_index(@by_glue[Int(side)], @types, side) }
 
@@ -120,6 +121,7 @@ fn TileSet.sticks(self, tile: TileType, facing: Facing) -> Bool {
 
 // Returns the types that would stick, in the order in which they were declared.
 pub fn TileSet.qualifying(self, facing: Facing) -> List<Size> {
+  claim never panics
   claim every id in result { id < @types.size and @reaches_threshold(@types[id], facing) }
   claim every id, tile in @types {
     if @reaches_threshold(tile, facing) { result.has(id) }
