@@ -159,6 +159,24 @@ pub spec fn Board.is_start_of(self, design: Design) -> Bool {
     }
 }
 
+// Whether a board has a design's tiles, rules and seed, though perhaps another boundary.
+pub spec fn Board.has_grown_from(self, design: Design) -> Bool {
+  @tile_set.types == design.tiles
+    and @tile_set.strengths == design.strengths
+    and @tile_set.threshold == design.threshold
+    and (every site, entry in @placed { (entry.step == 0) == design.seed.has(site) })
+    and every site, name in design.seed {
+      @placed.get(site) is some(entry) and @tile_set.types[entry.tile].name == name
+    }
+}
+
+// However an assembly is grown, its board has grown from its design.
+pub proof fn keeps_its_design(design: Design, before: Board, after: Board) {
+  require before.is_start_of(design) or before.has_grown_from(design)
+  require keeps_tiles(before, after)
+  claim after.has_grown_from(design)
+}
+
 // Whether a board has gained a tile at this site, as its latest step, and no other.
 pub spec fn adds_one(before: Board, after: Board, site: Site) -> Bool {
   not before.placed.has(site)
@@ -172,5 +190,6 @@ pub spec fn adds_one(before: Board, after: Board, site: Site) -> Bool {
 pub spec fn keeps_tiles(before: Board, after: Board) -> Bool {
   identical(after.tile_set, before.tile_set)
     and after.boundary == before.boundary
-    and every site, entry in before.placed { after.placed.get(site) == entry }
+    and (every site, entry in before.placed { after.placed.get(site) == entry })
+    and every site, entry in after.placed { entry.step > 0 or before.placed.has(site) }
 }

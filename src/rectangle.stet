@@ -1,7 +1,12 @@
 // A tile set that builds a rectangle.
 
+part proofs/rectangle
+
+import ./board { Board }
 import ./design { Design, TileType }
-import ./grid { Boundary, Site }
+import ./grid { Boundary, Side, Site }
+import ./plan { Slot, builds, edges_match, growth_follows, is_forced, needs_all, offered }
+import ./tile_set { TileSet }
 
 pub data EmptyRectangle {}
 
@@ -13,6 +18,17 @@ pub EmptyRectangle is Shown {
 // at the right lengths. The filler needs a weak bond to both the south and the west, so it can't
 // spread past them.
 pub fn design(width: Int, height: Int) -> Design {
+  claim succeeds == (width >= 1 and height >= 1)
+  claim if succeeds { is_rectangle_design(result, width, height) }
+  claim if succeeds { result.is_valid() } by { is_accepted(result, width, height) }
+  claim if succeeds {
+    every board: Board {
+      if board.has_grown_from(result) { builds(board, result.boundary) }
+    }
+  } by {
+    grows_as_planned(result, width, height, board)
+  }
+
   if width < 1 or height < 1 { fail EmptyRectangle {} }
 
   var strengths = Map<Text, Int>.of_pairs([("fill", 1)])
@@ -22,12 +38,16 @@ pub fn design(width: Int, height: Int) -> Design {
   ]
 
   for x in 1..width {
+    invariant has_parts(tiles, strengths, width, height, x, 1)
+
     strengths.put("x {x}", 2)
     east = link("x", x + 1, width)
     tiles.push(TileType { name: "bottom {x}", west: "x {x}", east, north: "fill", label: '-' })
   }
 
   for y in 1..height {
+    invariant has_parts(tiles, strengths, width, height, width, y)
+
     strengths.put("y {y}", 2)
     north = link("y", y + 1, height)
     tiles.push(TileType { name: "left {y}", south: "y {y}", north, east: "fill", label: '|' })
