@@ -4,8 +4,16 @@
 // So each row marks its lowest 0 with a strong glue, where the next row starts and then spreads
 // both ways by cooperation. A row of 1s has no such mark, which ends the count.
 
+part proofs/counter
+
+import ./board { Board }
 import ./design { Design, TileType }
-import ./grid { Boundary, Site }
+import ./grid { Boundary, Side, Site }
+import ./plan {
+  Slot, builds, earlier_slot, edges_match, growth_follows, is_forced, needs_all, offered,
+  offered_total,
+}
+import ./tile_set { TileSet }
 
 // With more bits, the last number wouldn't fit in an Int, and nor might its row's y.
 const max_bits = 63
@@ -46,6 +54,19 @@ const counting_tiles: List<TileType> = [
 ]
 
 pub fn design(bits: Int, start: Int) -> Design {
+  claim succeeds == (1 <= bits <= 63 and 0 <= start < (1 << bits))
+  claim if succeeds { is_counter_design(result, bits, start) }
+  claim if succeeds { result.is_valid() } by { is_accepted(result, bits, start) }
+  claim if succeeds {
+    every board: Board {
+      if board.has_grown_from(result) {
+        builds(board, result.boundary) and shows_count(board, bits, start)
+      }
+    }
+  } by {
+    grows_as_planned(result, bits, start, board)
+  }
+
   if not (1 <= bits <= max_bits) { fail CounterError.bits_out_of_range }
   last = Int.max_value() >> (max_bits - bits)
   if not (0 <= start <= last) { fail CounterError.start_out_of_range }
@@ -63,6 +84,10 @@ pub fn design(bits: Int, start: Int) -> Design {
 
 // Returns the first row's tile for one bit of the start, where place 0 is the units.
 fn start_tile(bits: Int, start: Int, place: Int) -> TileType {
+  claim if 0 <= place < bits <= max_bits and start >= 0 {
+    is_start_tile(result, bits, start, place)
+  }
+
   is_set = ((start >> place) & 1) == 1
   lower_bits = (1 << place) - 1
   TileType {
@@ -83,4 +108,17 @@ table bit_glue(place: Int, is_set: Bool, are_lower_bits_set: Bool) -> Str {
   _ | true  | _     => "1"
   _ | false | true  => "lowest 0"
   _ | false | false => "0"
+}
+
+// Whether each tile in row y is labeled with its bit of start + y, the highest at x = 0.
+pub spec fn shows_count(board: Board, bits: Int, start: Int) -> Bool {
+  every site, entry in board.placed {
+    board.tile_set.types[entry.tile].label
+      == if has_bit(start + site.y, bits - 1 - site.x) { '1' } else { '0' }
+  }
+}
+
+pub spec fn has_bit(number: Int, place: Int) -> Bool {
+  opaque
+  place >= 0 and (number / (1 << place)) % 2 == 1
 }
