@@ -224,3 +224,6 @@ fn Assembly.names_of(self, tiles: [Size]) -> List<Text> {
 
   tiles.map(tile => copy @name_of(tile))
 }
+
+// Lets other modules' proofs name the board.
+pub spec fn board_of(assembly: Assembly) -> Board { assembly.board }

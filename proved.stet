@@ -1,0 +1,71 @@
+// The generators' promises, stated through the calls that a user makes.
+
+import ./src/assembly { board_of }
+import ./src/board { keeps_its_design }
+import ./src/plan { builds, is_clean }
+import ./tiles { Assembly, Boundary, Design, Side, Site }
+
+// Grows a design to its end, inside any boundary that has room for it.
+fn grow_with_room(design: Design, room: Boundary, random_seed: Int) -> Assembly {
+  claim if design.is_valid() and every site, _ in design.seed { room.contains(site) } { succeeds }
+  claim if succeeds {
+    result.is_finished()
+      and board_of(result).has_grown_from(design)
+      and board_of(result).boundary == room
+  }
+
+  var grown = Assembly(Design { ..design, boundary: room }, random_seed)
+  spec seed = board_of(grown)
+  prove seed.has_grown_from(design)
+  grown.grow()
+  proof keeps_its_design(design, seed, board_of(grown))
+  grown
+}
+
+proof fn reports_nothing(grown: Assembly, shape: Boundary) {
+  require builds(board_of(grown), shape)
+  claim every site: Site { not grown.was_contested(site) } by {
+    prove is_clean(board_of(grown), site)
+  }
+
+  claim every site: Site {
+    every side: Side { not grown.is_mismatched(site, side) }
+  } by {
+    prove is_clean(board_of(grown), site)
+  }
+}
+
+pub fn rectangle_grows(
+  width: Int,
+  height: Int,
+  room: Boundary,
+  random_seed: Int,
+  site: Site,
+) -> Bool {
+  require width >= 1, height >= 1
+  require room.contains(Site(0, 0)), room.contains(Site(width - 1, height - 1))
+  claim succeeds and result
+
+  design = tiles.rectangle(width, height)
+  grown = grow_with_room(design, room, random_seed)
+  proof reports_nothing(grown, design.boundary)
+  (grown.tile_at(site) is not none) == (0 <= site.x < width and 0 <= site.y < height)
+    and grown.races().is_empty()
+    and grown.mismatches().is_empty()
+}
+
+pub fn counter_grows(bits: Int, start: Int, room: Boundary, random_seed: Int, site: Site) -> Bool {
+  require 1 <= bits <= 63, 0 <= start <= last_number(bits)
+  require room.contains(Site(0, 0)), room.contains(Site(bits - 1, last_number(bits) - start))
+  claim succeeds and result
+
+  design = tiles.counter(bits, start)
+  grown = grow_with_room(design, room, random_seed)
+  proof reports_nothing(grown, design.boundary)
+  (grown.tile_at(site) is not none)
+      == (0 <= site.x < bits and 0 <= site.y <= last_number(bits) - start)
+    and grown.races().is_empty()
+    and grown.mismatches().is_empty()
+}
+
+fn last_number(bits: Int) -> Int { Int((i128(1) << bits) - 1) }
