@@ -1,0 +1,47 @@
+#!/bin/sh
+# Imports the package into a new program, as a user would, and grows a million tiles of each
+# generated design. The program has to pass `stet prove` too, since a `proved require` or a `must`
+# line in the package is proved again in every importer, and can fail there.
+set -eu
+
+package=$PWD
+work=$(mktemp -d)
+trap 'rm -rf "$work"' EXIT
+
+stet new "$work/user" tool empty
+cd "$work/user"
+stet add "$package" lab/tiles
+cat > src/main.stet <<'END'
+import lab/tiles { Assembly, Boundary, Design, Site }
+
+fn grow(design: Design) -> Assembly {
+  room = Boundary(Site(-9, -9), Site(100_000, 100_000))
+  var assembly = Assembly(Design { ..design, boundary: room })
+  assembly.grow()
+  Console.print("{assembly.placements().size} tiles")
+  Console.print("{assembly.races().size} races, {assembly.mismatches().size} mismatches")
+  assembly
+}
+
+fn main() {
+  rectangle = grow(tiles.rectangle(1000, 1000))
+  Console.print("{rectangle.trace_support(Site(999, 999)).size} in the far corner's trace")
+
+  design = tiles.counter(16)
+  rows = grow(design).draw(design.boundary).lines().map(row => row.parse_digits(2))
+  is_counted = rows == List.filled_by(65_536, at => some(65_535 - at))
+  Console.print("counted: {is_counted}")
+}
+END
+
+stet prove
+stet build
+tmp/main > printed
+diff - printed <<'END'
+1000000 tiles
+0 races, 0 mismatches
+1000000 in the far corner's trace
+1048576 tiles
+0 races, 0 mismatches
+counted: true
+END
