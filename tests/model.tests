@@ -74,6 +74,21 @@ fn Model.mismatches(self) -> List<Mismatch> {
   found
 }
 
+fn Model.draw(self) -> Text {
+  rows = sites.chunks(6).map(row => {
+    var line = ""
+    for site in row {
+      line.push_char(
+        @grid.get(site)?.label else if @qualifying(site).is_empty() { '.' } else { '+' }
+      )
+    }
+
+    line
+  })
+
+  rows.reversed().join("\n")
+}
+
 fn Model.trace_support(self, site: Site) -> List<Placement> {
   var needed = Set.of([site])
   for placement in reverse @placements {
@@ -88,6 +103,7 @@ fn random_design(edit rng: random.Rng) -> Design {
   glues: List<Text?> = [none, "a", "a", "b", "b", "c"]
   types = List.filled_by(1 + rng.below(6), i => TileType {
     name: "t{i}",
+    label: Char(u8('0' + i)),
     north: glues[rng.below(glues.size)],
     east: glues[rng.below(glues.size)],
     south: glues[rng.below(glues.size)],
@@ -124,6 +140,7 @@ fn grow_both(random_seed: Int) -> Model {
     expect has_same_items(assembly.open_sites(), open)
     expect sites.all(site => assembly.qualifying(site) == model.qualifying(site))
     expect assembly.is_finished() == open.is_empty()
+    expect assembly.draw(Boundary(Site(-1, -1), Site(4, 4))) == model.draw()
     if open.is_empty() { break }
 
     var site = sites[rng.below(sites.size)]
