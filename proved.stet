@@ -16,7 +16,6 @@ fn grow_with_room(design: Design, room: Boundary, random_seed: Int) -> Assembly 
 
   var grown = Assembly(Design { ..design, boundary: room }, random_seed)
   spec seed = board_of(grown)
-  prove seed.has_grown_from(design)
   grown.grow()
   proof keeps_its_design(design, seed, board_of(grown))
   grown
@@ -30,8 +29,6 @@ proof fn reports_nothing(grown: Assembly, shape: Boundary) {
 
   claim every site: Site {
     every side: Side { not grown.is_mismatched(site, side) }
-  } by {
-    prove is_clean(board_of(grown), site)
   }
 }
 

@@ -57,6 +57,8 @@ pub fn design(bits: Int, start: Int) -> Design {
   claim succeeds == (1 <= bits <= 63 and 0 <= start < (1 << bits))
   claim if succeeds { is_counter_design(result, bits, start) }
   claim if succeeds { result.is_valid() } by { is_accepted(result, bits, start) }
+
+  // It counts in any order of growth, and inside any boundary.
   claim if succeeds {
     every board: Board {
       if board.has_grown_from(result) {

@@ -82,7 +82,10 @@ pub proof fn area_is_enough(boundary: Boundary, sites: [Site]) {
   require sites.all_distinct(site => site), every site in sites { boundary.contains(site) }
   claim sites.size <= boundary.area()
 
+  // Each site's number is below the area.
   prove every site in sites { 0 <= boundary.number_of(site) < boundary.area() }
+
+  // Equal numbers mean the same row, and so the same column.
   prove every one in sites {
     every other in sites {
       if boundary.number_of(one) == boundary.number_of(other) { one == other }

@@ -97,6 +97,8 @@ pub spec fn had_no_rival(board: Board, plan: fn(Site) -> Slot?, site: Site) -> B
   }
 }
 
+// By induction on the step: the tiles that were already next to a site follow the plan, so they're
+// among its earlier neighbors, and offer it no more than the plan does.
 proof fn tile_follows(board: Board, plan: fn(Site) -> Slot?, seed: Site, site: Site) {
   require is_sound(board.tile_set, plan, seed),
     starts_plan(board, plan, seed),
@@ -134,6 +136,8 @@ proof fn tile_follows(board: Board, plan: fn(Site) -> Slot?, seed: Site, site: S
   }
 }
 
+// By induction on the rank: a site's earlier neighbors are there, so if it were empty it would be
+// open.
 proof fn site_is_filled(board: Board, plan: fn(Site) -> Slot?, seed: Site, site: Site) {
   require is_sound(board.tile_set, plan, seed), starts_plan(board, plan, seed)
   require every other: Site { not board.is_open(other) }
@@ -154,7 +158,6 @@ proof fn site_is_filled(board: Board, plan: fn(Site) -> Slot?, seed: Site, site:
         or glue == glue_at(set, board.placed, site.neighbor(side), side.opposite(), board.steps)
     } by {
       if site.neighbor(side) is some(other) and earlier_slot(plan, site, side) is not none {
-        prove needs_all(set, plan, other)
         site_is_filled(board, plan, seed, other)
         tile_follows(board, plan, seed, other)
       }
@@ -164,6 +167,7 @@ proof fn site_is_filled(board: Board, plan: fn(Site) -> Slot?, seed: Site, site:
   }
 }
 
+// Any board that starts from a sound plan's seed builds that plan.
 pub proof fn growth_follows(board: Board, plan: fn(Site) -> Slot?, seed: Site, shape: Boundary) {
   require is_sound(board.tile_set, plan, seed), starts_plan(board, plan, seed)
   require every site: Site { (plan(site) is not none) == shape.contains(site) }
@@ -177,9 +181,7 @@ pub proof fn growth_follows(board: Board, plan: fn(Site) -> Slot?, seed: Site, s
     tile_follows(board, plan, seed, site)
   }
 
-  prove every site, _ in board.placed { is_clean(board, site) } by {
-    prove edges_match(board.tile_set, plan, site)
-  }
+  prove every site, _ in board.placed { is_clean(board, site) }
 
   if (every other: Site { not board.is_open(other) })
       and (every other: Site {

@@ -21,6 +21,8 @@ pub fn design(width: Int, height: Int) -> Design {
   claim succeeds == (width >= 1 and height >= 1)
   claim if succeeds { is_rectangle_design(result, width, height) }
   claim if succeeds { result.is_valid() } by { is_accepted(result, width, height) }
+
+  // It builds the rectangle in any order of growth, and inside any boundary.
   claim if succeeds {
     every board: Board {
       if board.has_grown_from(result) { builds(board, result.boundary) }

@@ -143,8 +143,6 @@ proof fn supporters_come_first(assembly: Assembly, site: Site, trace: [Placement
     every supporter in placement.supporters { lists(trace[..at], supporter.site) }
   } by {
     prove supports_any(trace, supporter.site)
-    prove lists(trace, supporter.site)
-    prove assembly.describes(placement.site, supporter)
   }
 }
 

@@ -58,6 +58,7 @@ spec fn is_start_tile(tile: TileType, bits: Int, start: Int, place: Int) -> Bool
     }
 }
 
+// Whether these are the first row's types and then the counting ones, with their glues' strengths.
 spec fn has_parts(tiles: [TileType], strengths: Map<Text, Int>, bits: Int, start: Int) -> Bool {
   1 <= bits <= max_bits
     and 0 <= start < (1 << bits)
@@ -164,6 +165,7 @@ proof fn edges_are_sound(set: TileSet, bits: Int, start: Int, site: Site) {
   neighbors_count(set, bits, start, site)
 }
 
+// Whether a site is as a sound plan needs it to be.
 spec fn is_settled(set: TileSet, bits: Int, start: Int, site: Site) -> Bool {
   needs_all(set, at => slot_at(at, bits, start), site)
     and ((site.x == bits - 1 and site.y == 0)
@@ -201,10 +203,6 @@ proof fn first_row_is_settled(set: TileSet, bits: Int, start: Int, site: Site) {
 
   prove if place > 0 {
     offered(set, at => slot_at(at, bits, start), site, :east) == set.types[place - 1].west
-  }
-
-  prove every id, tile in set.types {
-    if place > 0 { (tile.east == set.types[place - 1].west) == (id == place) }
   }
 }
 
@@ -251,15 +249,15 @@ proof fn adder_is_forced(set: TileSet, bits: Int, start: Int, number: Int, place
     and set.strengths.get("copy") == 1
     and set.strengths.get("seek") == 1
   prove planned == counting_tiles[adder(number, place)]
+
+  // The first row's types match none of these glues.
   prove every id in 0..bits { input_total(set, set.types[id], number, place) == 0 }
+
+  // The other eight are tried one by one.
   prove every kind in 0..8 {
     (input_total(set, counting_tiles[kind], number, place) >= 2) == (kind == adder(number, place))
   } by {
     cases kind
-  }
-
-  prove every id, tile in set.types {
-    if id >= bits { tile == counting_tiles[id - bits] }
   }
 }
 
@@ -274,8 +272,6 @@ proof fn gets_its_input(set: TileSet, bits: Int, start: Int, site: Site, side: S
   }
 
   if site.neighbor(side) is some(other) { plan_counts(set, bits, start, other) }
-  adding_one(start + site.y - 1, bits - 2 - site.x)
-  adding_one(start + site.y - 1, bits - 1 - site.x)
 }
 
 proof fn later_row_is_settled(set: TileSet, bits: Int, start: Int, site: Site) {
@@ -294,8 +290,6 @@ proof fn later_row_is_settled(set: TileSet, bits: Int, start: Int, site: Site) {
     offered_total(set, at => slot_at(at, bits, start), site, tile)
       == input_total(set, tile, below, place)
   }
-
-  prove is_forced(set, at => slot_at(at, bits, start), site)
 }
 
 proof fn grows_as_planned(design: Design, bits: Int, start: Int, board: Board) {

@@ -72,6 +72,7 @@ spec fn is_rectangle_design(design: Design, width: Int, height: Int) -> Bool {
     and design.boundary.north_east.y == height - 1
 }
 
+// Each tile comes after its neighbors to the south and the west.
 spec fn slot_at(site: Site, width: Int, height: Int) -> Slot? {
   if not (0 <= site.x < width and 0 <= site.y < height) { return none }
   tile = if site.x == 0 and site.y == 0 {
