@@ -79,18 +79,43 @@ Races describe one run. Another order may have races that this one didn't, so tr
 Time and memory go by the number of tiles, and not by the boundary's size. A counter or a rectangle of a million tiles grows in about half a second. A step takes longer when many types share a glue on the same side, since each of them is tried.
 
 ## What's proved
-These hold for every design that's accepted, in every order of growth.
+**Designs.** A design is accepted exactly when it has none of the faults that NOTES.md lists, and a refusal names a fault that it really has.
+
+**Growth.** These hold for every design that's accepted, in every order of growth.
 - An assembly starts as exactly its seed. Every other tile's matching glues reached the threshold when it attached.
 - No tile moves, changes or leaves, and none is outside the boundary.
-- The open sites are exactly the empty sites inside the boundary that accept some tile. `is_finished` is true exactly when there are none, and `grow` returns only then.
-- `attach` succeeds exactly when the site accepts the tile, and otherwise changes nothing.
-- A site is reported as a race exactly when several types qualified as it was filled. Its winner is right, and a type is among its contenders exactly if it qualified.
-- `supporters` gives exactly the sides where a tile bonded as it attached, each with the right site, glue and strength.
-- Every mismatched edge is reported, and no other.
+- The open sites are exactly the empty sites inside the boundary that accept some tile. `is_finished` is true exactly when there are none. `grow` always ends, and only then.
+- `attach` succeeds exactly when the site accepts the tile. Otherwise it gives a true reason and changes nothing. It adds just that tile, and `step` adds just one, unless growth is finished.
+
+**Reports.** None of these lists repeats an item.
+- `tile_at`, `tile_count` and `placements` show the tiles that are there and no others. `placements` has the seed first and then the rest as they attached, each with the right type, step and supporters.
+- `qualifying` names exactly the types that a site accepts, in the design's order.
+- A site is reported as a race exactly when several types qualified as it was filled. Its winner is right, and its contenders are exactly the types that qualified, in the design's order. Races are in the order they happened.
+- `supporters` gives exactly the sides where a tile bonded as it attached, clockwise from the north, each with the right site, glue and strength.
+- `trace_support` always ends, and gives exactly a tile, its supporters, theirs and so on. They're in the order they attached, so each comes after all of its supporters.
+- Every mismatched edge is reported, with the right neighbor and glues, and no other edge is.
+
+**Generators.** These hold for every size and start, in every order of growth, and inside any boundary.
+- `rectangle` and `counter` refuse just the arguments that are out of range, and their designs are accepted.
+- No tile attaches outside the intended shape, and there's no race or mismatch. If the boundary has room for the shape, finished growth has filled all of it.
+- Each tile in a counter's row y is labeled with its bit of start + y.
+
+**Panics.** Neither generator panics, and nor does any of an assembly's calls.
+
+### Where the proofs stop
+- They say nothing of time or memory. A rectangle, a view or endless growth that's too large for the machine still runs out of it.
+- They assume the claims of Stet's standard library and of `random`.
+- The checks on indexes and sums stay in the built program, though they're proved never to fail.
 
 ## What's only tested
-- Random designs are compared at each step with a plain model. That covers `placements`, `trace_support`, the names from `qualifying`, the details of each mismatch, the order of races and supporters, and that no report repeats an item.
-- The code and the proofs share the definitions of a boundary's inside and of the glue on a tile's side. The model doesn't, so it checks those too.
-- Counters of up to 6 bits from every start, and rectangles of up to 6 by 6, are grown with room to spare. They have the right shapes and numbers, with no races or mismatches.
-- Examples cover pictures, and which designs are refused.
-- That each call ends, and doesn't panic, isn't proved. The indexes and sums that aren't proved safe are checked at run time.
+- **Chance.** Over 6,000 random seeds, a step picks evenly among up to 12 sites and 9 types, whatever the strength of the bond. A random seed repeats its order.
+- **Pictures,** including the labels of a rectangle's tiles.
+- **Growing a trace again** from its own tiles alone.
+- **Details:** the order of the seed's tiles in `placements`, and the number of types in a generated design.
+
+The tests also check the proved rules in another way, in case a claim says the wrong thing.
+- Random designs are compared at each step with a plain model, which shares no code with the package.
+- Counters are grown in full from every start up to 6 bits, and for a few rows at any width, across a carry into each place. Rectangles are grown at random sizes up to 40 by 40, and with arms of up to 70,000 tiles.
+- test/importer.sh imports the package into a new program, and grows a million tiles of each.
+
+The wording of error messages is neither proved nor tested.

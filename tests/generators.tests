@@ -81,6 +81,7 @@ test "the order of growth doesn't change a count" (random_seed: Int) {
 // them. A wide counter can't be grown to its end, so the boundary cuts it off above those rows.
 fn check_first_rows(bits: Int, start: Int, most_rows: Int, random_seed: Int = 0) {
   design = tiles.counter(bits, start)
+  expect design.tiles.size == bits + 8
   rows_after_first = Int((i128(1) << bits) - 1 - start)
   expect design.boundary == Boundary(Site(0, 0), Site(bits - 1, rows_after_first))
 
