@@ -14,7 +14,11 @@ pub fn Side.opposite(self) -> Side {
 // A square of the grid. x grows to the east, and y to the north.
 pub data Site { x: Int, y: Int }
 
-pub fn Site.new(x: Int, y: Int) -> Site { Site { x, y } }
+pub fn Site.new(x: Int, y: Int) -> Site {
+  claim result.x == x and result.y == y
+
+  Site { x, y }
+}
 
 pub Site is Shown {
   fn text(self) -> Text { "({@x}, {@y})" }
