@@ -76,7 +76,7 @@ demo/main.stet goes on to trace a carry, and adds a faulty tile that causes race
 
 Races describe one run. Another order may have races that this one didn't, so try several random seeds before you trust a design.
 
-Time and memory go by the number of tiles, and not by the boundary's size. A counter or a rectangle of a million tiles grows in about half a second. A step takes longer when many types share a glue on the same side, since each of them is tried.
+Time and memory go by the number of tiles and types, and not by the boundary's size. A counter or a rectangle of a million tiles grows in about a second. A site takes longer when many types qualify there, but the types that don't qualify cost it nothing, whatever glues they share.
 
 ## What's proved
 **Designs.** A design is accepted exactly when it has none of the faults that NOTES.md lists, and a refusal names a fault that it really has.
@@ -109,6 +109,7 @@ Time and memory go by the number of tiles, and not by the boundary's size. A cou
 
 ## What's only tested
 - **Chance.** Over 6,000 random seeds, a step picks evenly among up to 12 sites and 9 types, whatever the strength of the bond. A random seed repeats its order.
+- **Speed.** Designs of up to 160,000 types grow within a test's limits, though their types share glues.
 - **Pictures,** including the labels of a rectangle's tiles.
 - **Growing a trace again** from its own tiles alone.
 - **Details:** the order of the seed's tiles in `placements`, and the number of types in a generated design.

@@ -4,6 +4,7 @@ import ./design {
   DesignError, TileType, has_distinct_names, has_type, has_valid_glues, is_valid_tile_set,
 }
 import ./grid { Side }
+import ./grips { Glue, Glues, grips_of, is_grip_of, shared_strength, sticks_by_a_grip }
 
 // The glues that a site's neighbors turn toward it, in the order of Side.all. It has none where
 // the neighbor is missing or its side is bare.
@@ -15,15 +16,15 @@ pub type TileSet {
   pub readonly strengths: Map<Text, Int>,
   pub readonly threshold: Int,
   by_name: Map<Text, Size>,
-  by_glue: [GlueIndex; 4],
+  by_grip: GripIndex,
 }
   claim @threshold >= 1
   claim has_valid_glues(@types, @strengths)
   claim is_name_index(@by_name, @types)
-  claim every side: Side { is_index(@by_glue[Int(side)], @types, side) }
+  claim is_grip_index(@by_grip, @types, @strengths, @threshold)
 
-// For one side, the types that have each glue there.
-type GlueIndex = Map<Text, List<Size>>
+// The types that have each grip.
+type GripIndex = Map<Glues, List<Size>>
 
 pub fn TileSet.new(
   take types: List<TileType>,
@@ -41,14 +42,8 @@ pub fn TileSet.new(
   if threshold < 1 { fail DesignError.threshold_too_low(threshold) }
   check_glues(types, strengths)
   by_name = index_names(types)
-  by_glue = [
-    index_glues(types, :north),
-    index_glues(types, :east),
-    index_glues(types, :south),
-    index_glues(types, :west),
-  ]
-
-  TileSet { types, strengths, threshold, by_name, by_glue }
+  by_grip = index_grips(types, strengths, threshold)
+  TileSet { types, strengths, threshold, by_name, by_grip }
 }
 
 fn check_glues(types: [TileType], strengths: Map<Text, Int>) {
@@ -84,17 +79,46 @@ fn index_names(types: [TileType]) -> Map<Text, Size> {
   ids
 }
 
-fn index_glues(types: [TileType], side: Side) -> GlueIndex {
-  claim is_index(result, types, side)
+fn index_grips(types: [TileType], strengths: Map<Text, Int>, threshold: Int) -> GripIndex {
+  claim is_grip_index(result, types, strengths, threshold)
 
-  var index = Map<Text, List<Size>>()
+  var index = Map<Glues, List<Size>>()
   for id, tile in types {
-    invariant is_index(index, types[..id], side)
+    invariant is_grip_index(index, types[..id], strengths, threshold)
 
-    if tile.glue(side) is some(glue) { index.get_or_insert(glue, []).push(id) }
+    grips = grips_of(glues_of(tile, strengths), threshold)
+    spec before = index
+    for at, grip in grips {
+      invariant every key: Glues {
+        every other: Size {
+          is_filed(index, key, other)
+            == (is_filed(before, key, other) or (other == id and grips[..at].has(key)))
+        }
+      }
+
+      index.get_or_insert(grip, []).push(id)
+    }
   }
 
   index
+}
+
+fn glues_of(tile: TileType, strengths: Map<Text, Int>) -> Glues {
+  look_up_all([tile.glue(:north), tile.glue(:east), tile.glue(:south), tile.glue(:west)], strengths)
+}
+
+fn look_up_all(names: Facing, strengths: Map<Text, Int>) -> Glues {
+  [
+    look_up(names[0], strengths),
+    look_up(names[1], strengths),
+    look_up(names[2], strengths),
+    look_up(names[3], strengths),
+  ]
+}
+
+fn look_up(name: Str?, strengths: Map<Text, Int>) -> Glue? {
+  number = try strengths.position(try name)
+  Glue { number, strength: strengths.value_at(number) }
 }
 
 pub fn TileSet.find(self, name: Str) -> Size? {
@@ -112,13 +136,6 @@ pub fn TileSet.bond(self, own: Str?, other: Str?) -> Int {
   if own is some(glue) and other == glue { @strengths[glue] } else { 0 }
 }
 
-fn TileSet.sticks(self, tile: TileType, facing: Facing) -> Bool {
-  claim result == @reaches_threshold(tile, facing)
-
-  // Four strengths may not fit in an Int.
-  Side.all.sum(side => i128(@bond(tile.glue(side), facing[Int(side)]))) >= @threshold
-}
-
 // Returns the types that would stick, in the order in which they were declared.
 pub fn TileSet.qualifying(self, facing: Facing) -> List<Size> {
   claim never panics
@@ -129,26 +146,21 @@ pub fn TileSet.qualifying(self, facing: Facing) -> List<Size> {
 
   claim is_increasing(result)
 
-  // A tile needs at least one bond, so only those that match some side are worth trying.
-  @matching_somewhere(facing).filter(id => @sticks(@types[id], facing))
-}
-
-fn TileSet.matching_somewhere(self, facing: Facing) -> List<Size> {
-  claim every id in result { id < @types.size }
-  claim every id, tile in @types {
-    if matches_before(tile, facing, 4) { result.has(id) }
-  }
-
-  claim is_increasing(result)
-
   var found = List<Size>()
-  for at, index in @by_glue {
-    invariant every id in found { id < @types.size }
-    invariant every id, tile in @types {
-      if matches_before(tile, facing, at) { found.has(id) }
+  offered = look_up_all(facing, @strengths)
+  grips = grips_of(offered, @threshold)
+  for at, grip in grips {
+    invariant every id: Size {
+      found.has(id) == any done in grips[..at] { is_filed(@by_grip, done, id) }
     }
 
-    if facing[at] is some(glue) and index.get(glue) is some(ids) { found.extend(ids) }
+    if @by_grip.get(grip) is some(ids) { found.extend(ids) }
+  }
+
+  prove every id, tile in @types { found.has(id) == @reaches_threshold(tile, facing) } by {
+    prove (shared_strength(glues_of(tile, @strengths), offered) >= @threshold)
+      == @reaches_threshold(tile, facing)
+    sticks_by_a_grip(glues_of(tile, @strengths), offered, @threshold)
   }
 
   found.sort()
@@ -181,21 +193,22 @@ spec fn is_name_index(ids: Map<Text, Size>, types: [TileType]) -> Bool {
     and every id, tile in types { ids.get(tile.name) == id }
 }
 
-spec fn is_index(index: GlueIndex, types: [TileType], side: Side) -> Bool {
-  (every _, ids in index {
-    every id in ids { id < types.size }
-  })
-    and every id, tile in types {
-      if tile.glue(side) is some(glue) { index.get(glue) is some(ids) and ids.has(id) }
+spec fn is_grip_index(
+  index: GripIndex,
+  types: [TileType],
+  strengths: Map<Text, Int>,
+  threshold: Int,
+) -> Bool {
+  every grip: Glues {
+    every id: Size {
+      is_filed(index, grip, id)
+        == (id < types.size and is_grip_of(grip, glues_of(types[id], strengths), threshold))
     }
+  }
 }
 
-// Whether a tile matches on any of the first few sides.
-spec fn matches_before(tile: TileType, facing: Facing, sides: Int) -> Bool {
-  (sides > 0 and facing[0] is not none and tile.glue(:north) == facing[0])
-    or (sides > 1 and facing[1] is not none and tile.glue(:east) == facing[1])
-    or (sides > 2 and facing[2] is not none and tile.glue(:south) == facing[2])
-    or (sides > 3 and facing[3] is not none and tile.glue(:west) == facing[3])
+spec fn is_filed(index: GripIndex, grip: Glues, id: Size) -> Bool {
+  index.get(grip) is some(ids) and ids.has(id)
 }
 
 pub spec fn is_increasing(ids: [Size]) -> Bool {
