@@ -84,7 +84,7 @@ Time and memory go by the number of tiles and types, and not by the boundary's s
 **Growth.** These hold for every design that's accepted, in every order of growth.
 - An assembly starts as exactly its seed. Every other tile's matching glues reached the threshold when it attached.
 - No tile moves, changes or leaves, and none is outside the boundary.
-- The open sites are exactly the empty sites inside the boundary that accept some tile. `is_finished` is true exactly when there are none. `grow` always ends, and only then.
+- The open sites are exactly the empty sites inside the boundary that accept some tile. `is_finished` is true exactly when there are none. `grow` always ends, and leaves none.
 - `attach` succeeds exactly when the site accepts the tile. Otherwise it gives a true reason and changes nothing. It adds just that tile, and `step` adds just one, unless growth is finished.
 
 **Reports.** None of these lists repeats an item.
@@ -96,7 +96,7 @@ Time and memory go by the number of tiles and types, and not by the boundary's s
 - Every mismatched edge is reported, with the right neighbor and glues, and no other edge is.
 
 **Generators.** These hold for every size and start, in every order of growth, and inside any boundary.
-- `rectangle` and `counter` refuse just the arguments that are out of range, and their designs are accepted.
+- `rectangle` and `counter` refuse just the arguments that are out of range, with the right error, and their designs are accepted.
 - No tile attaches outside the intended shape, and there's no race or mismatch. If the boundary has room for the shape, finished growth has filled all of it.
 - Each tile in a counter's row y is labeled with its bit of start + y.
 

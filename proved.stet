@@ -2,10 +2,11 @@
 
 import ./src/assembly { board_of }
 import ./src/board { keeps_its_design }
+import ./src/counter { shows_count }
 import ./src/plan { builds, is_clean }
 import ./tiles { Assembly, Boundary, Design, Side, Site }
 
-// Grows a design to its end, inside any boundary that has room for it.
+// Grows a design to its end, inside any boundary that has room for its seed.
 fn grow_with_room(design: Design, room: Boundary, random_seed: Int) -> Assembly {
   claim if design.is_valid() and every site, _ in design.seed { room.contains(site) } { succeeds }
   claim if succeeds {
@@ -63,6 +64,13 @@ pub fn counter_grows(bits: Int, start: Int, room: Boundary, random_seed: Int, si
       == (0 <= site.x < bits and 0 <= site.y <= last_number(bits) - start)
     and grown.races().is_empty()
     and grown.mismatches().is_empty()
+}
+
+pub fn counter_counts(bits: Int, start: Int, room: Boundary, random_seed: Int) -> Assembly {
+  require 1 <= bits <= 63, 0 <= start <= last_number(bits), room.contains(Site(bits - 1, 0))
+  claim succeeds and shows_count(board_of(result), bits, start)
+
+  grow_with_room(tiles.counter(bits, start), room, random_seed)
 }
 
 fn last_number(bits: Int) -> Int { Int((i128(1) << bits) - 1) }

@@ -30,6 +30,7 @@ pub type EmptyRectangle = rectangles.EmptyRectangle
 // solid rectangle, and stops by itself. Its boundary fits exactly.
 pub fn rectangle(width: Int, height: Int) -> Design fails EmptyRectangle {
   claim never panics
+  claim succeeds == (width >= 1 and height >= 1)
 
   rectangles.design(width, height)
 }
@@ -40,6 +41,8 @@ pub type CounterError = counters.CounterError
 // by itself. Row y shows start + y, with its highest bit at x = 0. Its boundary fits exactly.
 pub fn counter(bits: Int, start: Int = 0) -> Design fails CounterError {
   claim never panics
+  claim succeeds == (1 <= bits <= 63 and 0 <= start < (1 << bits))
+  claim if fails error { (error == :bits_out_of_range) == not (1 <= bits <= 63) }
 
   counters.design(bits, start)
 }

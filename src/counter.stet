@@ -55,6 +55,7 @@ const counting_tiles: List<TileType> = [
 
 pub fn design(bits: Int, start: Int) -> Design {
   claim succeeds == (1 <= bits <= 63 and 0 <= start < (1 << bits))
+  claim if fails error { (error == :bits_out_of_range) == not (1 <= bits <= 63) }
   claim if succeeds { is_counter_design(result, bits, start) }
   claim if succeeds { result.is_valid() } by { is_accepted(result, bits, start) }
 
