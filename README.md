@@ -112,11 +112,9 @@ Time and memory go by the number of tiles and types, and not by the boundary's s
 - **Speed.** Designs of up to 160,000 types grow within a test's limits, though their types share glues.
 - **Pictures,** including the labels of a rectangle's tiles.
 - **Growing a trace again** from its own tiles alone.
-- **Details:** the order of the seed's tiles in `placements`, and the number of types in a generated design.
+- **Details:** the order of the seed's tiles in `placements`, the number of types in a generated design, and the wording of errors.
 
 The tests also check the proved rules in another way, in case a claim says the wrong thing.
 - Random designs are compared at each step with a plain model, which shares no code with the package.
 - Counters are grown in full from every start up to 6 bits, and for a few rows at any width, across a carry into each place. Rectangles are grown at random sizes up to 40 by 40, and with arms of up to 70,000 tiles.
 - test/importer.sh imports the package into a new program, and grows a million tiles of each.
-
-The wording of error messages is neither proved nor tested.
