@@ -1,7 +1,7 @@
 #!/bin/sh
 # Imports the package into a new program, as a user would, and grows a million tiles of each
-# generated design. The program has to pass `stet prove` too, since a `proved require` or a `must`
-# line in the package is proved again in every importer, and can fail there.
+# generated design. The program has to pass `stet prove` too, since the package's claims are proved
+# again in an importer whose own claims rest on them, and can fail there.
 set -eu
 
 package=$PWD
@@ -15,6 +15,8 @@ cat > src/main.stet <<'END'
 import lab/tiles { Assembly, Boundary, Design, Site }
 
 fn grow(design: Design) -> Assembly {
+  claim if succeeds { result.is_finished() }
+
   room = Boundary(Site(-9, -9), Site(100_000, 100_000))
   var assembly = Assembly(Design { ..design, boundary: room })
   assembly.grow()
