@@ -85,6 +85,7 @@ spec fn trim(glues: Glues, at: Int, threshold: Int) -> Glues {
 }
 
 pub proof fn sticks_by_a_grip(own: Glues, other: Glues, threshold: Int) {
+  require 1 <= threshold <= Int.max_value()  // So that an importer can prove this too.
   require every at in 0..4 { (own[at]?.strength else 0) >= 0 }
   claim (shared_strength(own, other) >= threshold) == any grip: Glues {
     is_grip_of(grip, own, threshold) and is_grip_of(grip, other, threshold)
