@@ -1,9 +1,11 @@
 # Notes
 
 ## Open questions
-- Is it a race when a rival would have qualified only in another order of growth? The spec says "filled while several types qualified", so it isn't reported. A run with no races therefore doesn't show that a design has only one outcome.
+- Is it a race when a rival would have qualified only in another order of growth? The spec says "filled while several types qualified", so it isn't reported. A run with no races therefore doesn't show that a design has only one outcome. Nor do many runs: where arms of 3 and 12 tiles grow to meet, about 1 run in 100 reports a race. The alternative is to report, as well, each site where another type would stick among its final neighbors, which would flag some sound designs too.
 - Is a glue that faces a bare side a mismatch? Here it is, whatever its strength. A mismatch names both glues, so a caller can leave those out.
 - May a glue repel? Here a negative strength is refused, since it could leave a tile in place that no longer holds.
+- Should equal designs grow alike? Two that list their seed's tiles in different orders are equal, but the same random seed may grow them differently. Sorting the seed would mend that, and change the runs that users have now.
+- Should sizes have a limit? Here they have none, so `rectangle(Int.max_value(), 1)`, or a picture of all of `counter(40)`, uses memory until there's none left. A limit would give an error instead, but refuse some sizes that a larger machine could hold.
 
 ## Rules that must always hold
 1. A tile attaches only if its glues that match the tiles already there add up to the threshold.

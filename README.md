@@ -60,9 +60,9 @@ demo/main.stet goes on to trace a carry, and adds a faulty tile that causes race
 ## An assembly's calls
 | Call | What it does |
 |-|-|
-| `Assembly(design, random_seed = 0)` | Lays down the seed, or fails with a `DesignError`. Growth takes a random order, which `random_seed` repeats. |
+| `Assembly(design, random_seed = 0)` | Lays down the seed, or fails with a `DesignError`. Growth takes a random order, which `random_seed` repeats if the seed's tiles are listed in the same order. |
 | `grow()` | Grows until it's finished. A design that never stops fills its boundary. |
-| `grow_by(count)`, `step()` | Attaches up to that many tiles, or one. `step` returns the site, or none when finished. |
+| `grow_by(count)`, `step()` | Attaches up to that many tiles, or one. `count` is a `Size`, from 0 to 2^56. `step` returns the site, or none when finished. |
 | `attach(site, name)` | Attaches the tile that you choose, or fails with an `AttachError`. |
 | `is_finished()` | Says whether no site inside the boundary accepts any tile. |
 | `open_sites()`, `qualifying(site)` | Where a tile could attach now, and which types could. |
@@ -74,7 +74,7 @@ demo/main.stet goes on to trace a carry, and adds a faulty tile that causes race
 | `mismatches()` | The edges where two tiles touch with different glues, or with a glue against a bare side. |
 | `draw(view)` | A picture in text, with each type's `label`, and `+` for an open site. |
 
-Races describe one run. Another order may have races that this one didn't, so try several random seeds before you trust a design.
+Races describe one run. Another order may have races that this one didn't, and that order may be rare. So other random seeds can show that a design has several outcomes, but never that it has just one. Look at `mismatches()` too: where two growing arms meet, there's often a mismatch but no race.
 
 Time and memory go by the number of tiles and types, and not by the boundary's size. A counter or a rectangle of a million tiles grows in about a second. A site takes longer when many types qualify there, but the types that don't qualify cost it nothing, whatever glues they share.
 
@@ -100,12 +100,12 @@ Time and memory go by the number of tiles and types, and not by the boundary's s
 - No tile attaches outside the intended shape, and there's no race or mismatch. If the boundary has room for the shape, finished growth has filled all of it.
 - Each tile in a counter's row y is labeled with its bit of start + y.
 
-**Panics.** Neither generator panics, and nor does any of an assembly's calls.
+**Panics.** Neither generator panics, and nor does any of an assembly's calls. But a `count` that doesn't fit in a `Size`, such as -1, panics in your program before `grow_by` starts.
 
 ### Where the proofs stop
 - They say nothing of time or memory. A rectangle, a view or endless growth that's too large for the machine still runs out of it.
 - They assume the claims of Stet's standard library and of `random`.
-- The checks on indexes and sums stay in the built program, though they're proved never to fail.
+- The checks on indexes and sums stay in the built program, though they're proved never to fail. Stet goes by those checks in another program, so it won't release one that has `must not panic` or `must terminate` and calls `grow`. `must only panic explicitly` works.
 
 ## What's only tested
 - **Chance.** Over 6,000 random seeds, a step picks evenly among up to 12 sites and 9 types, whatever the strength of the bond. A random seed repeats its order.
