@@ -1,6 +1,6 @@
 // A growing structure, and the sites where it can grow next.
 
-part mismatches, picture, races, support
+part cut_off, mismatches, picture, races, support
 
 import random
 import ./board { Board, adds_one, glue_at, keeps_tiles }
