@@ -68,6 +68,20 @@ pub fn Board.glue_toward(self, site: Site, side: Side, step: Int) -> Str? {
   if neighbor.step <= step { @tile_set.types[neighbor.tile].glue(side.opposite()) } else { none }
 }
 
+// Returns the glues that would face a site if just some of its neighbors were there.
+pub fn Board.facing_among(self, site: Site, is_there: pure fn(Site) -> Bool) -> Facing {
+  [
+    @glue_among(site, :north, is_there),
+    @glue_among(site, :east, is_there),
+    @glue_among(site, :south, is_there),
+    @glue_among(site, :west, is_there),
+  ]
+}
+
+fn Board.glue_among(self, site: Site, side: Side, is_there: pure fn(Site) -> Bool) -> Str? {
+  if is_there(try site.neighbor(side)) { @glue_toward(site, side, @steps) } else { none }
+}
+
 fn Board.is_vacant(self, site: Site) -> Bool { @boundary.contains(site) and not @placed.has(site) }
 
 // Returns the types that could attach at a site now.

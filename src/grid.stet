@@ -36,6 +36,8 @@ pub fn Site.neighbor(self, side: Side) -> Site? {
   }
 }
 
+pub fn Site.neighbors(self) -> List<Site> { Side.all.filter_map(side => @neighbor(side)) }
+
 pub spec fn is_across(site: Site, side: Side, other: Site) -> Bool {
   match side {
     :north => other.x == site.x and other.y == site.y + 1

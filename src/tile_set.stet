@@ -168,6 +168,13 @@ pub fn TileSet.qualifying(self, facing: Facing) -> List<Size> {
   found
 }
 
+// Says whether some other type would stick. Unlike listing them, it takes no longer if many would.
+pub fn TileSet.has_rival(self, tile: Size, facing: Facing) -> Bool {
+  offered = look_up_all(facing, @strengths)
+  grips_of(offered, @threshold)
+    .any(grip => @by_grip.get(grip) is some(ids) and ids.any(id => id != tile))
+}
+
 // The rule for sticking, which the package's claims are written in terms of.
 pub spec fn TileSet.reaches_threshold(self, tile: TileType, facing: Facing) -> Bool {
   @matching_strength(tile.glue(:north), facing[0])

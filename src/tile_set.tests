@@ -44,3 +44,13 @@ test "a faulty tile set is refused" {
   expect tile_set([TileType { name: "t" }, TileType { name: "t" }]) fails :duplicate_tile("t")
   expect TileSet([], Map.of_pairs([("g", -1)]), 1) fails :negative_strength("g")
 }
+
+test "a type isn't its own rival, even if it sticks in two ways" {
+  set = tile_set([
+    TileType { name: "by both", north: "strong", west: "strong" },
+    TileType { name: "by east", east: "strong" },
+  ])
+
+  expect not set.has_rival(0, ["strong", none, none, "strong"])
+  expect set.has_rival(each(0, 1), ["strong", "strong", none, none])
+}

@@ -1,0 +1,108 @@
+// Searches one order of growth for a site where some other order has a race.
+//
+// No glue repels, so more neighbors never hurt. An order that strays from a grown board must do so
+// for a first time, when all the tiles around it are still the board's. So it's enough to ask, of
+// each site, whether a rival sticks there once the board has grown all that it can without it.
+
+import ./board { Board }
+import ./grid { Side, Site }
+import ./tile_set { Facing }
+
+// Attaching the board's tiles at these sites, in this order, leaves `site` empty and contested.
+pub data Detour { site: Site, order: List<Site> }
+
+// For each side of a tile, a strength that its bond there can't exceed as it attaches, in any
+// order. That's 0 toward a neighbor that's known to wait for it.
+type Bonds = [Int; 4]
+
+// What's known of the tiles that grew after the one that's being searched.
+type Later { threshold: Int, bonds: Map<Site, Bonds> = Map() }
+
+// Looks for a detour that carries on from the board's first `given` tiles.
+//
+// It goes from the last tile to the first, so that it knows which neighbors wait for each. In most
+// designs the others let no rival stick, and then nothing has to be grown again.
+pub fn find_detour(board: Board, given: Size) -> Detour? {
+  var later = Later { threshold: board.tile_set.threshold }
+  for at in reverse given..board.placed.size {
+    site = board.placed.key_at(at)
+    tile = board.placed.value_at(at).tile
+    facing = board.facing_among(site, neighbor => not later.waits_for(neighbor, site))
+    if board.tile_set.has_rival(tile, facing) {
+      var missing = later.gather(site)
+      regrown = later.regrow(edit missing)
+      fullest = board.facing_among(site, neighbor => not missing.has(neighbor))
+      if board.tile_set.has_rival(tile, fullest) {
+        return Detour { site, order: board.placed.keys()[given..at] + regrown }
+      }
+    }
+
+    later.bonds[site] = bonds_of(board, tile, facing)
+  }
+
+  none
+}
+
+fn bonds_of(board: Board, tile: Size, facing: Facing) -> Bonds {
+  own = board.tile_set.types[tile]
+  [
+    board.tile_set.bond(own.glue(:north), facing[0]),
+    board.tile_set.bond(own.glue(:east), facing[1]),
+    board.tile_set.bond(own.glue(:south), facing[2]),
+    board.tile_set.bond(own.glue(:west), facing[3]),
+  ]
+}
+
+// Says whether a later tile is known to be too weak while some of its neighbors are missing.
+fn Later.falls_short(self, site: Site, is_missing: pure fn(Site) -> Bool) -> Bool {
+  bonds = @bonds.get(site) else return false
+  var strength = i128(0)  // Four strengths may not fit in an Int.
+  for side in Side.all {
+    if site.neighbor(side) is some(neighbor) and not is_missing(neighbor) {
+      strength += bonds[Int(side)]
+    }
+  }
+
+  strength < @threshold
+}
+
+fn Later.waits_for(self, site: Site, awaited: Site) -> Bool {
+  @falls_short(site, neighbor => neighbor == awaited)
+}
+
+// Returns a site, its later neighbors, and the later tiles that could help those to attach while
+// it's empty. No other tile can change what faces it.
+fn Later.gather(self, site: Site) -> Set<Site> {
+  // Nothing can help a neighbor that waits for the site, so the search needn't go past one.
+  var found = Set.of(site.neighbors().filter(neighbor => @waits_for(neighbor, site)))
+  found.add(site)
+
+  var pending = site.neighbors()
+  while pending.pop() is some(next) {
+    if @bonds.has(next) and found.add(next) { pending += @helpers(next) }
+  }
+
+  found
+}
+
+// Returns the neighbors that a later tile might bond to as it attaches.
+fn Later.helpers(self, site: Site) -> List<Site> {
+  bonds = @bonds[site]
+  Side.all.filter_map(side => if bonds[Int(side)] > 0 { site.neighbor(side) } else { none })
+}
+
+// Puts back each later tile that's missing and can attach, and returns their sites in that order.
+fn Later.regrow(self, edit missing: Set<Site>) -> List<Site> {
+  var order = List<Site>(), pending = missing.keys()
+  while pending.pop() is some(next) {
+    if missing.has(next)
+        and @bonds.has(next)
+        and not @falls_short(next, other => missing.has(other)) {
+      missing.swap_remove(next)
+      order.push(next)
+      pending += next.neighbors()
+    }
+  }
+
+  order
+}
