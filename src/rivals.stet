@@ -6,7 +6,6 @@
 
 import ./board { Board }
 import ./grid { Side, Site }
-import ./tile_set { Facing }
 
 // Attaching the board's tiles at these sites, in this order, leaves `site` empty and contested.
 pub data Detour { site: Site, order: List<Site> }
@@ -37,20 +36,10 @@ pub fn find_detour(board: Board, given: Size) -> Detour? {
       }
     }
 
-    later.bonds[site] = bonds_of(board, tile, facing)
+    later.bonds[site] = board.tile_set.bonds(tile, facing)
   }
 
   none
-}
-
-fn bonds_of(board: Board, tile: Size, facing: Facing) -> Bonds {
-  own = board.tile_set.types[tile]
-  [
-    board.tile_set.bond(own.glue(:north), facing[0]),
-    board.tile_set.bond(own.glue(:east), facing[1]),
-    board.tile_set.bond(own.glue(:south), facing[2]),
-    board.tile_set.bond(own.glue(:west), facing[3]),
-  ]
 }
 
 // Says whether a later tile is known to be too weak while some of its neighbors are missing.

@@ -136,6 +136,17 @@ pub fn TileSet.bond(self, own: Str?, other: Str?) -> Int {
   if own is some(glue) and other == glue { @strengths[glue] } else { 0 }
 }
 
+// Returns the strength of the bond that a type would make on each side.
+pub fn TileSet.bonds(self, tile: Size, facing: Facing) -> [Int; 4] {
+  own = @types[tile]
+  [
+    @bond(own.glue(:north), facing[0]),
+    @bond(own.glue(:east), facing[1]),
+    @bond(own.glue(:south), facing[2]),
+    @bond(own.glue(:west), facing[3]),
+  ]
+}
+
 // Returns the types that would stick, in the order in which they were declared.
 pub fn TileSet.qualifying(self, facing: Facing) -> List<Size> {
   claim never panics
