@@ -7,6 +7,7 @@ import ./src/assembly
 import ./src/counter as counters
 import ./src/design
 import ./src/grid
+import ./src/recipe
 import ./src/rectangle as rectangles
 
 pub type Side = grid.Side
@@ -23,6 +24,13 @@ pub type Placement = assembly.Placement
 pub type Supporter = assembly.Supporter
 pub type Race = assembly.Race
 pub type Mismatch = assembly.Mismatch
+
+pub type Verdict = assembly.Verdict
+pub type Limit = assembly.Limit
+pub type Ending = assembly.Ending
+pub type CutOff = assembly.CutOff
+pub type Contest = recipe.Contest
+pub type Attachment = recipe.Attachment
 
 pub type EmptyRectangle = rectangles.EmptyRectangle
 

@@ -1,11 +1,13 @@
 // A growing structure, and the sites where it can grow next.
 
-part cut_off, mismatches, picture, races, support
+part cut_off, mismatches, picture, races, support, verdict
 
 import random
 import ./board { Board, adds_one, glue_at, keeps_tiles }
 import ./design { Design, DesignError, TileType, has_type }
 import ./grid { Boundary, Side, Site, area_is_enough, is_across }
+import ./recipe { Contest, contest_of }
+import ./rivals { find_detour }
 import ./tile_set { is_increasing }
 
 pub type Assembly { board: Board, open: Set<Site>, rng: random.Rng }

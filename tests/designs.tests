@@ -1,6 +1,8 @@
 // Small designs and checks that several tests share.
 
-import tiles { Assembly, Boundary, Design, Placement, Site, TileType }
+import tiles {
+  Assembly, Attachment, Boundary, Contest, Design, Ending, Limit, Placement, Site, TileType,
+}
 
 // A square of four. The seed holds an arm on each of two sides, and the corner needs both arms.
 pub fn square() -> Design {
@@ -37,5 +39,35 @@ pub fn check_regrows(design: Design, trace: [Placement]) {
   for placed in trace[seed_size..] {
     assembly.attach(placed.site, placed.tile)
     expect assembly.supporters(placed.site) == placed.supporters
+  }
+}
+
+pub fn ending_of(assembly: Assembly, limit: Limit? = none) -> Ending {
+  :one_ending(ending) = assembly.verdict(limit) else panic("the verdict isn't one ending")
+  ending
+}
+
+pub fn contest_of(assembly: Assembly, limit: Limit? = none) -> Contest {
+  :several_endings(contest) =
+    assembly.verdict(limit) else panic("the verdict isn't several endings")
+  contest
+}
+
+pub fn replayed(assembly: Assembly, recipe: [Attachment]) -> Assembly {
+  var after = copy assembly
+  for entry in recipe { after.attach(entry.site, entry.tile) }
+  after
+}
+
+// Expects a recipe to lead to its race, and not to if any one entry is left out.
+pub fn check_contest(assembly: Assembly, contest: Contest) {
+  expect contest.contenders.size >= 2
+  expect replayed(assembly, contest.recipe).qualifying(contest.site) == contest.contenders
+  for at in 0..contest.recipe.size {
+    shorter = replayed(assembly, contest.recipe[..at] + contest.recipe[at + 1..]) catch _ {
+      continue
+    }
+
+    expect shorter.qualifying(contest.site).size < 2
   }
 }

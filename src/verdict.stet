@@ -1,0 +1,38 @@
+// Whether every order of growth builds the same thing.
+
+part of assembly
+
+pub type Verdict = one_ending(Ending) | several_endings(Contest) | undecided
+
+pub data Ending {
+  assembly: Assembly,     // It's finished, and carries on from the one that was asked.
+  cut_off: List<CutOff>,  // With none, the design stops by itself.
+}
+
+// A number of tiles beyond those in place.
+pub type Limit = Int where it >= 0
+
+// Judges every order of growth from here, and takes the tiles in place as given. It's undecided
+// only if some order adds more tiles than the limit. With no limit, a design that never stops by
+// itself may fill its boundary, so give one if that may be too large.
+pub fn Assembly.verdict(self, limit: Limit? = none) -> Verdict {
+  var trial = copy self
+  trial.grow_until_race(limit)
+  if find_detour(trial.board, given: @tile_count()) is some(detour) {
+    return :several_endings(contest_of(trial.board, @tile_count(), detour))
+  }
+
+  if not trial.is_finished() { return :undecided }
+  cut_off = trial.cut_off()
+  :one_ending(Ending { assembly: trial, cut_off })
+}
+
+// Grows until it's finished or reaches the limit. A race settles the verdict, so it stops there
+// too.
+fn Assembly.grow_until_race(edit self, limit: Limit?) {
+  given = @tile_count()
+  while limit != @tile_count() - given {
+    site = @step() else return
+    if @race_at(site) is not none { return }
+  }
+}
