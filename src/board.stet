@@ -9,7 +9,7 @@ import ./tile_set { Facing, TileSet, is_increasing }
 pub data Placed { tile: Size, step: Size }
 
 pub type Board {
-  pub readonly tile_set: TileSet,
+  pub readonly tile_set: Frozen<TileSet>,  // Copies of a board share it, however many types it has.
   pub readonly boundary: Boundary,
   pub readonly placed: Map<Site, Placed>,
   pub readonly steps: Size,
@@ -48,7 +48,7 @@ pub fn Board.new(design: Design) -> Board {
     placed[site] = Placed { tile, step: 0 }
   }
 
-  Board { tile_set, boundary: design.boundary, placed, steps: 0 }
+  Board { tile_set: Frozen.of(tile_set), boundary: design.boundary, placed, steps: 0 }
 }
 
 // Returns the glues that faced a site once the given step had been taken.

@@ -1,0 +1,68 @@
+// If a verdict did needless work for each tile or each type, these tests would run far past a
+// test's limit on steps or time. test/importer.sh has the designs of a million tiles.
+
+import tiles { Assembly, Boundary, Design, Site, TileType }
+import ./designs { contest_of, ending_of }
+
+// Paths that each go east and come back along the next row, where the next path starts. The way
+// back offers a rival a hold on each site of the way out, but always too late.
+fn hairpins(length: Size, count: Size) -> Design {
+  var design = Design {
+    tiles: [TileType { name: "rival", north: "lure" }],
+    strengths: Map.of_pairs([("lure", 1)]),
+    threshold: 1,
+    seed: Map.of_pairs([(Site(0, 0), "0")]),
+    boundary: Boundary(Site(0, 0), Site(length - 1, 2 * count - 1)),
+  }
+
+  for at in 0..=2 * length * count { design.strengths["{at}"] = 1 }
+  for at in 0..2 * length * count {
+    (entrance, exit) = ("{at}", "{at + 1}")
+    var tile = if at / length % 2 == 0 {
+      TileType { name: "{at}", west: entrance, east: exit }
+    } else {
+      TileType { name: "{at}", east: entrance, west: exit, south: "lure" }
+    }
+
+    if at % length == 0 { tile.south = entrance }
+    if at % length == length - 1 { tile.north = exit }
+    design.tiles.push(tile)
+  }
+
+  design
+}
+
+test "2,500 tiles are judged quickly, though each rival is ruled out only by a long way round" {
+  expect ending_of(Assembly(hairpins(length: 1250, count: 1))).assembly.tile_count() == 2500
+}
+
+test "ruling out a rival costs just the way round to it, and not all that grew later" {
+  expect ending_of(Assembly(hairpins(length: 5, count: 10_000))).assembly.tile_count() == 100_000
+}
+
+test "types that never attach don't slow a verdict, though they fit all over the ending" {
+  var design = tiles.rectangle(300, 300)
+  for i in 0..20_000 {
+    design.tiles.push(TileType { name: "decoy {i}", north: "fill", east: "fill", west: "fill" })
+  }
+
+  expect ending_of(Assembly(design)).assembly.tile_count() == 90_000
+}
+
+test "a long recipe is cut down quickly" {
+  var design = tiles.rectangle(300, 300)
+  design.strengths["lure"] = 1
+  design.seed[Site(299, 299)] = "bait"
+  design.tiles += [
+    TileType { name: "bait", west: "lure" },
+    TileType { name: "rival", east: "lure", south: "fill" },
+  ]
+
+  contest = contest_of(Assembly(design))
+  expect contest.site == Site(298, 299) and contest.recipe.size == 299 * 300 - 2
+}
+
+test "a verdict with a small limit is cheap, however many types there are" {
+  assembly = Assembly(tiles.rectangle(50_000, 50_000))
+  for _ in 0..10_000 { expect assembly.verdict(limit: 3) is :undecided }
+}
