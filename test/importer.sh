@@ -1,7 +1,7 @@
 #!/bin/sh
-# Imports the package into a new program, as a user would, and grows a million tiles of each
-# generated design. The program has to pass `stet prove` too, since the package's claims are proved
-# again in an importer whose own claims rest on them, and can fail there.
+# Imports the package into a new program, as a user would, and grows and judges a million tiles of
+# each generated design. The program has to pass `stet prove` too, since the package's claims are
+# proved again in an importer whose own claims rest on them, and can fail there.
 set -eu
 
 package=$PWD
@@ -12,7 +12,7 @@ stet new "$work/user" tool empty
 cd "$work/user"
 stet add "$package" lab/tiles
 cat > src/main.stet <<'END'
-import lab/tiles { Assembly, Boundary, Design, Site }
+import lab/tiles { Assembly, Boundary, Design, Site, TileType }
 
 fn grow(design: Design) -> Assembly {
   claim if succeeds { result.is_finished() }
@@ -25,6 +25,21 @@ fn grow(design: Design) -> Assembly {
   assembly
 }
 
+// Judges a design as it is, and then with its types renamed and with others that never attach.
+fn judge(design: Design, decoys: List<TileType>) {
+  disguised = Design {
+    ..design,
+    tiles: decoys + design.tiles.map(tile => TileType { ..tile, name: "my {tile.name}" }),
+    seed: Map.of_pairs(design.seed.map((site, name) => (site, "my {name}"))),
+  }
+
+  for asked in [design, disguised] {
+    if Assembly(asked).verdict() is :one_ending(ending) {
+      Console.print("one ending of {ending.assembly.tile_count()}, {ending.cut_off.size} cut off")
+    }
+  }
+}
+
 fn main() {
   rectangle = grow(tiles.rectangle(1000, 1000))
   Console.print("{rectangle.trace_support(Site(999, 999)).size} in the far corner's trace")
@@ -33,6 +48,9 @@ fn main() {
   rows = grow(design).draw(design.boundary).lines().map(row => row.parse_digits(2))
   is_counted = rows == List.filled_by(65_536, at => some(65_535 - at))
   Console.print("counted: {is_counted}")
+
+  judge(tiles.rectangle(1000, 1000), [TileType { name: "decoy", north: "fill", east: "fill" }])
+  judge(design, [TileType { name: "decoy", east: "copy", west: "copy" }])
 }
 END
 
@@ -46,4 +64,8 @@ diff - printed <<'END'
 1048576 tiles
 0 races, 0 mismatches
 counted: true
+one ending of 1000000, 0 cut off
+one ending of 1000000, 0 cut off
+one ending of 1048576, 0 cut off
+one ending of 1048576, 0 cut off
 END
