@@ -6,6 +6,7 @@ import random
 import ./board { Board, adds_one, glue_at, keeps_tiles }
 import ./design { Design, DesignError, TileType, has_type }
 import ./grid { Boundary, Side, Site, area_is_enough, is_across }
+import ./orders { carries_on, ends_alike, heads_for }
 import ./recipe { Contest, contest_of }
 import ./rivals { find_detour }
 import ./tile_set { is_increasing }

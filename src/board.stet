@@ -3,6 +3,7 @@
 
 import ./design { Design, DesignError }
 import ./grid { Boundary, Side, Site }
+import ./orders { bond_among, sticks }
 import ./tile_set { Facing, TileSet, is_increasing }
 
 // The seed's tiles have step 0, and the others count from 1 in the order in which they attached.
@@ -70,6 +71,17 @@ pub fn Board.glue_toward(self, site: Site, side: Side, step: Int) -> Str? {
 
 // Returns the glues that would face a site if just some of its neighbors were there.
 pub fn Board.facing_among(self, site: Site, is_there: pure fn(Site) -> Bool) -> Facing {
+  claim every id, tile in @tile_set.types {
+    every side: Side {
+      @tile_set.matching_strength(tile.glue(side), result[Int(side)])
+        == bond_among(self, id, site, side, is_there)
+    }
+  }
+
+  claim every id, tile in @tile_set.types {
+    @tile_set.reaches_threshold(tile, result) == sticks(self, id, site, is_there)
+  }
+
   [
     @glue_among(site, :north, is_there),
     @glue_among(site, :east, is_there),

@@ -36,7 +36,11 @@ pub fn Site.neighbor(self, side: Side) -> Site? {
   }
 }
 
-pub fn Site.neighbors(self) -> List<Site> { Side.all.filter_map(side => @neighbor(side)) }
+pub fn Site.neighbors(self) -> List<Site> {
+  claim every other: Site { result.has(other) == @touches(other) }
+
+  Side.all.filter_map(side => @neighbor(side))
+}
 
 pub spec fn is_across(site: Site, side: Side, other: Site) -> Bool {
   match side {

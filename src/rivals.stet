@@ -4,8 +4,14 @@
 // for a first time, when all the tiles around it are still the board's. So it's enough to ask, of
 // each site, whether a rival sticks there once the board has grown all that it can without it.
 
+part proofs/rivals
+
 import ./board { Board }
 import ./grid { Side, Site }
+import ./orders {
+  bond_among, bond_at, carries_on, follows, had, is_all_safe, is_safe, start_comes_first, sticks,
+  stuck, tile_of,
+}
 
 // Attaching the board's tiles at these sites, in this order, leaves `site` empty and contested.
 pub data Detour { site: Site, order: List<Site> }
@@ -17,33 +23,60 @@ type Bonds = [Int; 4]
 // What's known of the tiles that grew after the one that's being searched.
 type Later { threshold: Int, bonds: Map<Site, Bonds> = Map() }
 
-// Looks for a detour that carries on from the board's first `given` tiles.
+// Looks for a detour from the start, among the tiles that the board has added to it.
 //
 // It goes from the last tile to the first, so that it knows which neighbors wait for each. In most
 // designs the others let no rival stick, and then nothing has to be grown again.
-pub fn find_detour(board: Board, given: Size) -> Detour? {
+pub fn find_detour(start: Board, board: Board) -> Detour? {
+  proved require carries_on(start, board)
+  claim if result is none { is_all_safe(start, board) }
+
+  proof start_comes_first(start, board)
   var later = Later { threshold: board.tile_set.threshold }
-  for at in reverse given..board.placed.size {
+  for at in reverse start.placed.size..board.placed.size {
+    invariant later.describes(start, board)
+    invariant every site: Site {
+      later.bonds.has(site) == (board.placed.position(site) is some(place) and place >= at)
+    }
+
+    invariant every site, _ in later.bonds { is_safe(start, board, site) }
+
     site = board.placed.key_at(at)
     tile = board.placed.value_at(at).tile
     facing = board.facing_among(site, neighbor => not later.waits_for(neighbor, site))
     if board.tile_set.has_rival(tile, facing) {
-      var missing = later.gather(site)
-      regrown = later.regrow(edit missing)
-      fullest = board.facing_among(site, neighbor => not missing.has(neighbor))
-      if board.tile_set.has_rival(tile, fullest) {
-        return Detour { site, order: board.placed.keys()[given..at] + regrown }
+      if later.way_round(start, board, site) is some(regrown) {
+        return Detour { site, order: board.placed.keys()[start.placed.size..at] + regrown }
       }
+    } else {
+      proof is_safe_at_once(later, start, board, site)
     }
 
+    spec before = later
     later.bonds[site] = board.tile_set.bonds(tile, facing)
+    proof still_describes(before, later, start, board, site)
   }
 
   none
 }
 
+// Returns later tiles that can attach while a site is empty, if they let a rival stick there.
+fn Later.way_round(self, start: Board, board: Board, site: Site) -> List<Site>? {
+  proved require @describes(start, board), board.placed.has(site), not start.placed.has(site)
+  claim if result is none { is_safe(start, board, site) }
+
+  var missing = @gather(site)
+  regrown = @regrow(edit missing)
+  facing = board.facing_among(site, neighbor => not missing.has(neighbor))
+  if board.tile_set.has_rival(board.placed[site].tile, facing) { return regrown }
+  proof is_safe_without(self, start, board, site, other => missing.has(other))
+  none
+}
+
 // Says whether a later tile is known to be too weak while some of its neighbors are missing.
 fn Later.falls_short(self, site: Site, is_missing: pure fn(Site) -> Bool) -> Bool {
+  claim result == @is_weak(site, is_missing)
+
   bonds = @bonds.get(site) else return false
   var strength = i128(0)  // Four strengths may not fit in an Int.
   for side in Side.all {
@@ -56,12 +89,16 @@ fn Later.falls_short(self, site: Site, is_missing: pure fn(Site) -> Bool) -> Boo
 }
 
 fn Later.waits_for(self, site: Site, awaited: Site) -> Bool {
+  claim result == @needs(site, awaited)
+
   @falls_short(site, neighbor => neighbor == awaited)
 }
 
 // Returns a site, its later neighbors, and the later tiles that could help those to attach while
 // it's empty. No other tile can change what faces it.
 fn Later.gather(self, site: Site) -> Set<Site> {
+  claim every other in result { other == site or @bonds.has(other) }
+
   // Nothing can help a neighbor that waits for the site, so the search needn't go past one.
   var found = Set.of(site.neighbors().filter(neighbor => @waits_for(neighbor, site)))
   found.add(site)
@@ -82,8 +119,18 @@ fn Later.helpers(self, site: Site) -> List<Site> {
 
 // Puts back each later tile that's missing and can attach, and returns their sites in that order.
 fn Later.regrow(self, edit missing: Set<Site>) -> List<Site> {
+  claim every site in missing { (old missing).has(site) }
+  claim every site in missing {
+    if @bonds.has(site) { @is_weak(site, other => missing.has(other)) }
+  }
+
   var order = List<Site>(), pending = missing.keys()
   while pending.pop() is some(next) {
+    invariant every site in missing { (old missing).has(site) }
+    invariant every site in missing {
+      if @bonds.has(site) and not pending.has(site) { @is_weak(site, other => missing.has(other)) }
+    }
+
     if missing.has(next)
         and @bonds.has(next)
         and not @falls_short(next, other => missing.has(other)) {

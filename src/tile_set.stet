@@ -138,6 +138,10 @@ pub fn TileSet.bond(self, own: Str?, other: Str?) -> Int {
 
 // Returns the strength of the bond that a type would make on each side.
 pub fn TileSet.bonds(self, tile: Size, facing: Facing) -> [Int; 4] {
+  claim every side: Side {
+    result[Int(side)] == @matching_strength(@types[tile].glue(side), facing[Int(side)])
+  }
+
   own = @types[tile]
   [
     @bond(own.glue(:north), facing[0]),
@@ -181,9 +185,19 @@ pub fn TileSet.qualifying(self, facing: Facing) -> List<Size> {
 
 // Says whether some other type would stick. Unlike listing them, it takes no longer if many would.
 pub fn TileSet.has_rival(self, tile: Size, facing: Facing) -> Bool {
+  claim result == any id, other in @types { id != tile and @reaches_threshold(other, facing) }
+
   offered = look_up_all(facing, @strengths)
-  grips_of(offered, @threshold)
-    .any(grip => @by_grip.get(grip) is some(ids) and ids.any(id => id != tile))
+  grips = grips_of(offered, @threshold)
+  prove every id, other in @types {
+    @reaches_threshold(other, facing) == any grip in grips { is_filed(@by_grip, grip, id) }
+  } by {
+    prove (shared_strength(glues_of(other, @strengths), offered) >= @threshold)
+      == @reaches_threshold(other, facing)
+    sticks_by_a_grip(glues_of(other, @strengths), offered, @threshold)
+  }
+
+  grips.any(grip => @by_grip.get(grip) is some(ids) and ids.any(id => id != tile))
 }
 
 // The rule for sticking, which the package's claims are written in terms of.

@@ -16,13 +16,30 @@ pub type Limit = Int where it >= 0
 // only if some order adds more tiles than the limit. With no limit, a design that never stops by
 // itself may fill its boundary, so give one if that may be too large.
 pub fn Assembly.verdict(self, limit: Limit? = none) -> Verdict {
+  claim if result is :one_ending(ending) {
+    ending.assembly.is_finished() and carries_on(@board, ending.assembly.board)
+  }
+
+  // Every order ends in just that structure.
+  claim if result is :one_ending(ending) {
+    every other: Board {
+      if keeps_tiles(@board, other) { heads_for(other, ending.assembly.board) }
+    }
+  }
+
   var trial = copy self
   trial.grow_until_race(limit)
-  if find_detour(trial.board, given: @tile_count()) is some(detour) {
+  if find_detour(@board, trial.board) is some(detour) {
     return :several_endings(contest_of(trial.board, @tile_count(), detour))
   }
 
   if not trial.is_finished() { return :undecided }
+  prove every other: Board {
+    if keeps_tiles(@board, other) { heads_for(other, trial.board) }
+  } by {
+    ends_alike(@board, trial.board, other)
+  }
+
   cut_off = trial.cut_off()
   :one_ending(Ending { assembly: trial, cut_off })
 }
@@ -30,8 +47,12 @@ pub fn Assembly.verdict(self, limit: Limit? = none) -> Verdict {
 // Grows until it's finished or reaches the limit. A race settles the verdict, so it stops there
 // too.
 fn Assembly.grow_until_race(edit self, limit: Limit?) {
+  claim carries_on(old @board, @board)
+
   given = @tile_count()
   while limit != @tile_count() - given {
+    invariant carries_on(old @board, @board)
+
     site = @step() else return
     if @race_at(site) is not none { return }
   }

@@ -1,0 +1,236 @@
+// Compares one order of growth with all the others. Nothing here runs.
+//
+// A Board's own claims say that each of its tiles stuck when it attached. So "every order of
+// growth" is every Board that has the start's tiles and no other seed.
+
+import ./board { Board, glue_at, glues_around, keeps_tiles }
+import ./grid { Side, Site }
+
+// Whether a board could have grown from the start's tiles, inside whatever boundary it has.
+pub spec fn grew_from(start: Board, other: Board) -> Bool {
+  identical(other.tile_set, start.tile_set)
+    and is_part_of(start, other)
+    and every site, entry in other.placed { entry.step > 0 or start.placed.has(site) }
+}
+
+pub spec fn is_part_of(part: Board, whole: Board) -> Bool {
+  every site, entry in part.placed { whole.placed.get(site)?.tile == entry.tile }
+}
+
+// Whether a board has no tile but the ending's, and has all of them if it's finished.
+pub spec fn heads_for(other: Board, ending: Board) -> Bool {
+  is_part_of(other, ending)
+    and (is_part_of(ending, other) or any site: Site { other.is_open(site) })
+}
+
+// Whether a board is the start with more tiles after it.
+pub spec fn carries_on(start: Board, board: Board) -> Bool {
+  keeps_tiles(start, board)
+    and board.placed.size - start.placed.size == board.steps - start.steps
+    and board.steps >= start.steps
+    and every site, entry in board.placed { start.placed.has(site) == (entry.step <= start.steps) }
+}
+
+pub proof fn start_comes_first(start: Board, board: Board) {
+  require carries_on(start, board)
+  claim every at in 0..board.placed.size {
+    start.placed.has(board.placed.key_at(at)) == (at < start.placed.size)
+  }
+}
+
+// Whether a site had its tile once this step had been taken.
+pub spec fn had(board: Board, site: Site, step: Int) -> Bool {
+  board.placed.get(site) is some(entry) and entry.step <= step
+}
+
+// The type of the tile at a site, or -1.
+pub spec fn tile_of(board: Board, site: Site) -> Int {
+  if board.placed.get(site) is some(entry) { entry.tile } else { -1 }
+}
+
+// The bond that a type at a site would make with the board's tile on one side.
+pub spec fn bond_at(board: Board, tile: Int, site: Site, side: Side) -> Int {
+  opaque
+
+  claim result >= 0
+
+  set = board.tile_set
+  own = set.types.get(tile) else return 0
+  set.matching_strength(
+    own.glue(side),
+    glue_at(set, board.placed, site.neighbor(side), side.opposite(), board.steps),
+  )
+}
+
+pub spec fn bond_among(
+  board: Board,
+  tile: Int,
+  site: Site,
+  side: Side,
+  is_there: fn(Site) -> Bool,
+) -> Int {
+  if site.neighbor(side) is some(neighbor) and is_there(neighbor) {
+    bond_at(board, tile, site, side)
+  } else {
+    0
+  }
+}
+
+// Whether a type would stick at a site if just some of the board's tiles were there.
+pub spec fn sticks(board: Board, tile: Int, site: Site, is_there: fn(Site) -> Bool) -> Bool {
+  0 <= tile < board.tile_set.types.size
+    and bond_among(board, tile, site, :north, is_there)
+        + bond_among(board, tile, site, :east, is_there)
+        + bond_among(board, tile, site, :south, is_there)
+        + bond_among(board, tile, site, :west, is_there)
+      >= board.tile_set.threshold
+}
+
+// Whether another order from the start has attached only the board's tiles, up to this step.
+pub spec fn follows(start: Board, board: Board, other: Board, step: Int) -> Bool {
+  grew_from(start, other)
+    and identical(other.tile_set, board.tile_set)
+    and every site, entry in other.placed {
+      if entry.step <= step { tile_of(board, site) == entry.tile }
+    }
+}
+
+// Whether no order can first stray from the board at this site.
+pub spec fn is_safe(start: Board, board: Board, site: Site) -> Bool {
+  opaque
+  every other: Board {
+    if other.placed.get(site) is some(entry) and follows(start, board, other, entry.step - 1) {
+      entry.tile == tile_of(board, site)
+    }
+  }
+}
+
+// Among tiles that two boards share, the same types stick.
+pub proof fn sticks_alike(board: Board, other: Board, step: Int, site: Site, tile: Int) {
+  require identical(other.tile_set, board.tile_set), 0 <= tile < board.tile_set.types.size
+  require every side: Side {
+    if site.neighbor(side) is some(neighbor) and had(other, neighbor, step) {
+      tile_of(board, neighbor) == tile_of(other, neighbor)
+    }
+  }
+
+  claim sticks(board, tile, site, there => had(other, there, step))
+    == other.tile_set.reaches_threshold(
+      other.tile_set.types[tile],
+      glues_around(other.tile_set, other.placed, site, step),
+    )
+
+  set = other.tile_set
+  prove every side: Side {
+    bond_among(board, tile, site, side, there => had(other, there, step)) == set.matching_strength(
+      set.types[tile].glue(side),
+      glue_at(set, other.placed, site.neighbor(side), side.opposite(), step),
+    )
+  }
+}
+
+// A tile that attached to just the board's tiles sticks among those.
+pub proof fn stuck(start: Board, board: Board, other: Board, site: Site) {
+  require other.placed.has(site), not start.placed.has(site)
+  require follows(start, board, other, other.placed[site].step - 1)
+  claim sticks(
+    board,
+    tile_of(other, site),
+    site,
+    there => had(other, there, other.placed[site].step - 1),
+  )
+
+  sticks_alike(board, other, other.placed[site].step - 1, site, tile_of(other, site))
+}
+
+// Whether some type would stick at a site, if it were empty and there were no boundary.
+pub spec fn attracts(board: Board, site: Site) -> Bool {
+  any tile in board.tile_set.types {
+    board.tile_set.reaches_threshold(
+      tile,
+      glues_around(board.tile_set, board.placed, site, board.steps),
+    )
+  }
+}
+
+pub spec fn is_all_safe(start: Board, board: Board) -> Bool {
+  every site, _ in board.placed { start.placed.has(site) or is_safe(start, board, site) }
+}
+
+// By induction on the step: the tiles before this one are the ending's, so it can't be the first to
+// stray.
+proof fn never_strays(start: Board, ending: Board, other: Board, site: Site) {
+  require grew_from(start, ending), grew_from(start, other), is_all_safe(start, ending)
+  require every empty: Site {
+    if other.boundary.contains(empty) and not ending.placed.has(empty) {
+      not attracts(ending, empty)
+    }
+  }
+
+  require other.placed.has(site)
+  decreases other.placed[site].step
+  claim tile_of(ending, site) == tile_of(other, site)
+
+  step = other.placed[site].step
+  if not start.placed.has(site) {
+    prove every earlier, entry in other.placed {
+      if entry.step < step { tile_of(ending, earlier) == entry.tile }
+    } by {
+      never_strays(start, ending, other, earlier)
+    }
+
+    stuck(start, ending, other, site)
+    sticks_alike(ending, ending, ending.steps, site, tile_of(other, site))
+    prove attracts(ending, site)
+    prove is_safe(start, ending, site)
+  }
+}
+
+// By induction on the step: the tiles before this one are there, so if its site were empty it would
+// be open.
+proof fn catches_up(start: Board, ending: Board, other: Board, site: Site) {
+  require grew_from(start, ending), grew_from(start, other), is_part_of(other, ending)
+  require every filled, _ in ending.placed {
+    other.boundary.contains(filled) and not other.is_open(filled)
+  }
+
+  require ending.placed.has(site)
+  decreases ending.placed[site].step
+  claim other.placed.has(site)
+
+  own = ending.placed[site]
+  if not other.placed.has(site) {
+    prove every earlier, entry in ending.placed {
+      if entry.step < own.step { other.placed.has(earlier) }
+    } by {
+      catches_up(start, ending, other, earlier)
+    }
+
+    stuck(start, ending, ending, site)
+    sticks_alike(ending, other, other.steps, site, own.tile)
+    prove other.accepts(site, own.tile)
+  }
+}
+
+// If every site is safe, every order heads for the ending, in any boundary where that's finished.
+pub proof fn ends_alike(start: Board, ending: Board, other: Board) {
+  require grew_from(start, ending), grew_from(start, other), is_all_safe(start, ending)
+  require every filled, _ in ending.placed { other.boundary.contains(filled) }
+  require every empty: Site {
+    if other.boundary.contains(empty) and not ending.placed.has(empty) {
+      not attracts(ending, empty)
+    }
+  }
+
+  claim heads_for(other, ending)
+
+  prove every site, entry in other.placed { ending.placed.get(site)?.tile == entry.tile } by {
+    never_strays(start, ending, other, site)
+  }
+
+  if every site: Site { not other.is_open(site) } {
+    prove every site, entry in ending.placed { other.placed.get(site)?.tile == entry.tile } by {
+      catches_up(start, ending, other, site)
+    }
+  }
+}
