@@ -3,10 +3,13 @@
 part cut_off, mismatches, picture, races, support, verdict
 
 import random
-import ./board { Board, adds_one, glue_at, keeps_tiles }
+import ./board { Board, adds_one, glue_at, glues_around, keeps_tiles }
 import ./design { Design, DesignError, TileType, has_type }
 import ./grid { Boundary, Side, Site, area_is_enough, is_across }
-import ./orders { carries_on, ends_alike, heads_for }
+import ./orders {
+  attracts, can_outgrow, carries_on, every_order_ends_alike, had_race, is_only_ending,
+  safe_means_no_race, stops_by_itself,
+}
 import ./recipe { Contest, contest_of }
 import ./rivals { find_detour }
 import ./tile_set { is_increasing }

@@ -10,12 +10,37 @@ pub data CutOff {
 // Returns the sites outside the boundary that would accept a tile but for it, by rows from south to
 // north, and from west to east within a row.
 fn Assembly.cut_off(self) -> List<CutOff> {
+  claim @are_cut_off(result)
+
   var found = sites_just_outside(@board).filter_map(site => @cut_off_at(site))
+  prove every site: Site {
+    found.any(cut => cut.site == site)
+      == (attracts(@board, site) and not @board.boundary.contains(site))
+  }
+
+  prove found.all_distinct(cut => cut.site)
+  prove every cut in found { @describes_cut(cut) }
   found.sort_by(cut => (cut.site.y, cut.site.x))
+  prove found.all_distinct(cut => cut.site)
+  prove every cut in found { @describes_cut(cut) }
+  prove every site: Site {
+    found.any(cut => cut.site == site)
+      == (attracts(@board, site) and not @board.boundary.contains(site))
+  }
+
+  prove every j in 0..found.size {
+    every i in 0..j {
+      (found[i].site.y, found[i].site.x) < (found[j].site.y, found[j].site.x)
+    }
+  }
+
   found
 }
 
 fn Assembly.cut_off_at(self, site: Site) -> CutOff? {
+  claim (result is not none) == attracts(@board, site)
+  claim if result is some(cut) { cut.site == site and @describes_cut(cut) }
+
   tiles = @board.tile_set.qualifying(@board.facing(site, @board.steps))
   if tiles.is_empty() { return none }
   CutOff { site, qualifying: @names_of(tiles) }
@@ -23,13 +48,48 @@ fn Assembly.cut_off_at(self, site: Site) -> CutOff? {
 
 // Looks only next to tiles, so the boundary's size costs nothing.
 fn sites_just_outside(board: Board) -> Set<Site> {
+  claim every site in result { not board.boundary.contains(site) }
+  claim every site: Site {
+    if attracts(board, site) and not board.boundary.contains(site) { result.has(site) }
+  }
+
   var outside = Set<Site>()
   for filled, _ in board.placed {
-    for side in Side.all {
-      neighbor = filled.neighbor(side) else continue
-      if not board.boundary.contains(neighbor) { outside.add(neighbor) }
+    invariant every site in outside { not board.boundary.contains(site) }
+    invariant every done: Site {
+      every site: Site {
+        if board.placed.has(done) and not _rest.has(done) and done.touches(site) {
+          board.boundary.contains(site) or outside.has(site)
+        }
+      }
     }
+
+    outside.extend(filled.neighbors().filter(site => not board.boundary.contains(site)))
   }
 
   outside
+}
+
+// Whether a list has just the sites outside the boundary that attract a tile, once each, by rows.
+pub spec fn Assembly.are_cut_off(self, cuts: [CutOff]) -> Bool {
+  (every site: Site {
+    cuts.any(cut => cut.site == site)
+      == (attracts(@board, site) and not @board.boundary.contains(site))
+  })
+    and (every cut in cuts { @describes_cut(cut) })
+    and every j in 0..cuts.size {
+      every i in 0..j {
+        (cuts[i].site.y, cuts[i].site.x) < (cuts[j].site.y, cuts[j].site.x)
+      }
+    }
+}
+
+// Whether a cut-off site names just the types that would stick there, in the design's order.
+pub spec fn Assembly.describes_cut(self, cut: CutOff) -> Bool {
+  opaque
+  set = @board.tile_set
+  facing = glues_around(set, @board.placed, cut.site, @board.steps)
+  set.is_in_order(cut.qualifying) and every tile in set.types {
+    cut.qualifying.has(tile.name) == set.reaches_threshold(tile, facing)
+  }
 }

@@ -23,6 +23,35 @@ pub spec fn heads_for(other: Board, ending: Board) -> Bool {
     and (is_part_of(ending, other) or any site: Site { other.is_open(site) })
 }
 
+// Whether every order of growth from the start ends in just this structure.
+pub spec fn is_only_ending(start: Board, ending: Board) -> Bool {
+  opaque
+  every other: Board {
+    if grew_from(start, other) and other.boundary == start.boundary { heads_for(other, ending) }
+  }
+}
+
+// The same, in every boundary that has all of the start's inside it.
+pub spec fn stops_by_itself(start: Board, ending: Board) -> Bool {
+  opaque
+  every other: Board {
+    if grew_from(start, other)
+        and other.boundary.contains(start.boundary.south_west)
+        and other.boundary.contains(start.boundary.north_east) {
+      heads_for(other, ending)
+    }
+  }
+}
+
+// Whether some order of growth from the start adds more tiles than this.
+pub spec fn can_outgrow(start: Board, count: Int) -> Bool {
+  any other: Board {
+    carries_on(start, other)
+      and other.placed.size == start.placed.size + count
+      and any site: Site { other.is_open(site) }
+  }
+}
+
 // Whether a board is the start with more tiles after it.
 pub spec fn carries_on(start: Board, board: Board) -> Bool {
   keeps_tiles(start, board)
@@ -100,8 +129,15 @@ pub spec fn is_safe(start: Board, board: Board, site: Site) -> Bool {
   opaque
   every other: Board {
     if other.placed.get(site) is some(entry) and follows(start, board, other, entry.step - 1) {
-      entry.tile == tile_of(board, site)
+      admits_only(other, site, tile_of(board, site))
     }
+  }
+}
+
+// Whether no other type qualified as a site was filled.
+pub spec fn admits_only(board: Board, site: Site, only: Int) -> Bool {
+  every id, tile in board.tile_set.types {
+    if board.tile_set.reaches_threshold(tile, board.faced(site)) { id == only }
   }
 }
 
@@ -145,6 +181,7 @@ pub proof fn stuck(start: Board, board: Board, other: Board, site: Site) {
 
 // Whether some type would stick at a site, if it were empty and there were no boundary.
 pub spec fn attracts(board: Board, site: Site) -> Bool {
+  opaque
   any tile in board.tile_set.types {
     board.tile_set.reaches_threshold(
       tile,
@@ -153,8 +190,26 @@ pub spec fn attracts(board: Board, site: Site) -> Bool {
   }
 }
 
+pub spec fn had_race(start: Board, board: Board) -> Bool {
+  any site, _ in board.placed {
+    not start.placed.has(site) and not admits_only(board, site, tile_of(board, site))
+  }
+}
+
 pub spec fn is_all_safe(start: Board, board: Board) -> Bool {
   every site, _ in board.placed { start.placed.has(site) or is_safe(start, board, site) }
+}
+
+// The board's own order is one of those that its sites are safe in.
+pub proof fn safe_means_no_race(start: Board, board: Board) {
+  require carries_on(start, board), is_all_safe(start, board)
+  claim not had_race(start, board)
+
+  prove every site, entry in board.placed {
+    if not start.placed.has(site) { admits_only(board, site, entry.tile) }
+  } by {
+    prove follows(start, board, board, entry.step - 1) and is_safe(start, board, site)
+  }
 }
 
 // By induction on the step: the tiles before this one are the ending's, so it can't be the first to
@@ -183,6 +238,7 @@ proof fn never_strays(start: Board, ending: Board, other: Board, site: Site) {
     sticks_alike(ending, ending, ending.steps, site, tile_of(other, site))
     prove attracts(ending, site)
     prove is_safe(start, ending, site)
+    prove admits_only(other, site, tile_of(ending, site))
   }
 }
 
@@ -213,7 +269,7 @@ proof fn catches_up(start: Board, ending: Board, other: Board, site: Site) {
 }
 
 // If every site is safe, every order heads for the ending, in any boundary where that's finished.
-pub proof fn ends_alike(start: Board, ending: Board, other: Board) {
+proof fn ends_alike(start: Board, ending: Board, other: Board) {
   require grew_from(start, ending), grew_from(start, other), is_all_safe(start, ending)
   require every filled, _ in ending.placed { other.boundary.contains(filled) }
   require every empty: Site {
@@ -231,6 +287,37 @@ pub proof fn ends_alike(start: Board, ending: Board, other: Board) {
   if every site: Site { not other.is_open(site) } {
     prove every site, entry in ending.placed { other.placed.get(site)?.tile == entry.tile } by {
       catches_up(start, ending, other, site)
+    }
+  }
+}
+
+pub proof fn every_order_ends_alike(start: Board, ending: Board) {
+  require carries_on(start, ending), is_all_safe(start, ending)
+  require every site: Site { not ending.is_open(site) }
+  claim is_only_ending(start, ending)
+  claim if every site: Site { ending.boundary.contains(site) or not attracts(ending, site) } {
+    stops_by_itself(start, ending)
+  }
+
+  prove every site: Site {
+    if ending.boundary.contains(site) and not ending.placed.has(site) { not attracts(ending, site) }
+  }
+
+  prove every other: Board {
+    if grew_from(start, other) and other.boundary == start.boundary { heads_for(other, ending) }
+  } by {
+    ends_alike(start, ending, other)
+  }
+
+  if every site: Site { ending.boundary.contains(site) or not attracts(ending, site) } {
+    prove every other: Board {
+      if grew_from(start, other)
+          and other.boundary.contains(start.boundary.south_west)
+          and other.boundary.contains(start.boundary.north_east) {
+        heads_for(other, ending)
+      }
+    } by {
+      ends_alike(start, ending, other)
     }
   }
 }

@@ -9,8 +9,8 @@ part proofs/rivals
 import ./board { Board }
 import ./grid { Side, Site }
 import ./orders {
-  bond_among, bond_at, carries_on, follows, had, is_all_safe, is_safe, start_comes_first, sticks,
-  stuck, tile_of,
+  admits_only, bond_among, bond_at, carries_on, follows, had, is_all_safe, is_safe,
+  start_comes_first, sticks, sticks_alike, stuck, tile_of,
 }
 
 // Attaching the board's tiles at these sites, in this order, leaves `site` empty and contested.

@@ -17,14 +17,19 @@ pub type Limit = Int where it >= 0
 // itself may fill its boundary, so give one if that may be too large.
 pub fn Assembly.verdict(self, limit: Limit? = none) -> Verdict {
   claim if result is :one_ending(ending) {
-    ending.assembly.is_finished() and carries_on(@board, ending.assembly.board)
+    ending.assembly.is_finished()
+      and carries_on(@board, ending.assembly.board)
+      and is_only_ending(@board, ending.assembly.board)
+      and ending.assembly.are_cut_off(ending.cut_off)
   }
 
-  // Every order ends in just that structure.
-  claim if result is :one_ending(ending) {
-    every other: Board {
-      if keeps_tiles(@board, other) { heads_for(other, ending.assembly.board) }
-    }
+  claim if result is :one_ending(ending) and ending.cut_off.is_empty() {
+    stops_by_itself(@board, ending.assembly.board)
+  }
+
+  claim if result is :undecided { limit is some(most) and can_outgrow(@board, most) }
+  claim if result is :one_ending(ending) and limit is some(most) {
+    ending.assembly.tile_count() <= @tile_count() + most
   }
 
   var trial = copy self
@@ -33,13 +38,9 @@ pub fn Assembly.verdict(self, limit: Limit? = none) -> Verdict {
     return :several_endings(contest_of(trial.board, @tile_count(), detour))
   }
 
+  proof safe_means_no_race(@board, trial.board)
   if not trial.is_finished() { return :undecided }
-  prove every other: Board {
-    if keeps_tiles(@board, other) { heads_for(other, trial.board) }
-  } by {
-    ends_alike(@board, trial.board, other)
-  }
-
+  proof every_order_ends_alike(@board, trial.board)
   cut_off = trial.cut_off()
   :one_ending(Ending { assembly: trial, cut_off })
 }
@@ -48,10 +49,15 @@ pub fn Assembly.verdict(self, limit: Limit? = none) -> Verdict {
 // too.
 fn Assembly.grow_until_race(edit self, limit: Limit?) {
   claim carries_on(old @board, @board)
+  claim if limit is some(most) { @tile_count() <= (old self).tile_count() + most }
+  claim @is_finished()
+    or (limit is some(most) and @tile_count() == (old self).tile_count() + most)
+    or had_race(old @board, @board)
 
   given = @tile_count()
   while limit != @tile_count() - given {
     invariant carries_on(old @board, @board)
+    invariant if limit is some(most) { @tile_count() <= given + most }
 
     site = @step() else return
     if @race_at(site) is not none { return }

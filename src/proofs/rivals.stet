@@ -129,7 +129,7 @@ proof fn is_safe_without(
 
   prove every other: Board {
     if other.placed.get(site) is some(entry) and follows(start, board, other, entry.step - 1) {
-      entry.tile == tile_of(board, site)
+      admits_only(other, site, tile_of(board, site))
     }
   } by {
     own = other.placed[site]
@@ -139,8 +139,13 @@ proof fn is_safe_without(
       stays_missing(later, start, board, other, own.step - 1, is_missing, earlier)
     }
 
-    stuck(start, board, other, site)
-    prove sticks(board, own.tile, site, there => not is_missing(there))
+    prove every id, tile in other.tile_set.types {
+      if other.tile_set.reaches_threshold(tile, other.faced(site)) {
+        sticks(board, id, site, there => not is_missing(there))
+      }
+    } by {
+      sticks_alike(board, other, own.step - 1, site, id)
+    }
   }
 }
 
