@@ -115,6 +115,14 @@ pub spec fn sticks(board: Board, tile: Int, site: Site, is_there: fn(Site) -> Bo
       >= board.tile_set.threshold
 }
 
+pub spec fn is_contested(board: Board, site: Site, is_there: fn(Site) -> Bool) -> Bool {
+  any one: Size {
+    any other: Size {
+      one != other and sticks(board, one, site, is_there) and sticks(board, other, site, is_there)
+    }
+  }
+}
+
 // Whether another order from the start has attached only the board's tiles, up to this step.
 pub spec fn follows(start: Board, board: Board, other: Board, step: Int) -> Bool {
   grew_from(start, other)
@@ -138,6 +146,25 @@ pub spec fn is_safe(start: Board, board: Board, site: Site) -> Bool {
 pub spec fn admits_only(board: Board, site: Site, only: Int) -> Bool {
   every id, tile in board.tile_set.types {
     if board.tile_set.reaches_threshold(tile, board.faced(site)) { id == only }
+  }
+}
+
+pub proof fn more_never_hurts(
+  board: Board,
+  site: Site,
+  fewer: fn(Site) -> Bool,
+  more: fn(Site) -> Bool,
+) {
+  require every other, _ in board.placed {
+    if fewer(other) { more(other) }
+  }
+
+  claim every tile: Int {
+    if sticks(board, tile, site, fewer) { sticks(board, tile, site, more) }
+  } by {
+    prove every side: Side {
+      bond_among(board, tile, site, side, fewer) <= bond_among(board, tile, site, side, more)
+    }
   }
 }
 

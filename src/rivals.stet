@@ -4,13 +4,13 @@
 // for a first time, when all the tiles around it are still the board's. So it's enough to ask, of
 // each site, whether a rival sticks there once the board has grown all that it can without it.
 
-part proofs/rivals
+part proofs/detours, proofs/rivals
 
 import ./board { Board }
 import ./grid { Side, Site }
 import ./orders {
-  admits_only, bond_among, bond_at, carries_on, follows, had, is_all_safe, is_safe,
-  start_comes_first, sticks, sticks_alike, stuck, tile_of,
+  admits_only, bond_among, bond_at, carries_on, follows, had, is_all_safe, is_contested, is_safe,
+  more_never_hurts, start_comes_first, sticks, sticks_alike, stuck, tile_of,
 }
 
 // Attaching the board's tiles at these sites, in this order, leaves `site` empty and contested.
@@ -29,7 +29,11 @@ type Later { threshold: Int, bonds: Map<Site, Bonds> = Map() }
 // designs the others let no rival stick, and then nothing has to be grown again.
 pub fn find_detour(start: Board, board: Board) -> Detour? {
   proved require carries_on(start, board)
-  claim if result is none { is_all_safe(start, board) }
+  claim if result is some(detour) {
+    is_detour(start, board, detour.site, detour.order)
+  } else {
+    is_all_safe(start, board)
+  }
 
   proof start_comes_first(start, board)
   var later = Later { threshold: board.tile_set.threshold }
@@ -46,7 +50,9 @@ pub fn find_detour(start: Board, board: Board) -> Detour? {
     facing = board.facing_among(site, neighbor => not later.waits_for(neighbor, site))
     if board.tile_set.has_rival(tile, facing) {
       if later.way_round(start, board, site) is some(regrown) {
-        return Detour { site, order: board.placed.keys()[start.placed.size..at] + regrown }
+        earlier = board.placed.keys()[start.placed.size..at]
+        proof joins_up(later, start, board, at, regrown, earlier + regrown)
+        return Detour { site, order: earlier + regrown }
       }
     } else {
       proof is_safe_at_once(later, start, board, site)
@@ -62,13 +68,23 @@ pub fn find_detour(start: Board, board: Board) -> Detour? {
 
 // Returns later tiles that can attach while a site is empty, if they let a rival stick there.
 fn Later.way_round(self, start: Board, board: Board, site: Site) -> List<Site>? {
-  proved require @describes(start, board), board.placed.has(site), not start.placed.has(site)
-  claim if result is none { is_safe(start, board, site) }
+  proved require @describes(start, board), not @bonds.has(site)
+  proved require board.placed.has(site), not start.placed.has(site)
+  claim if result is some(order) {
+    @is_way_round(board, site, order)
+  } else {
+    is_safe(start, board, site)
+  }
 
   var missing = @gather(site)
+  spec gathered = missing
   regrown = @regrow(edit missing)
   facing = board.facing_among(site, neighbor => not missing.has(neighbor))
-  if board.tile_set.has_rival(board.placed[site].tile, facing) { return regrown }
+  if board.tile_set.has_rival(board.placed[site].tile, facing) {
+    proof gets_round(self, start, board, site, gathered, regrown, missing)
+    return regrown
+  }
+
   proof is_safe_without(self, start, board, site, other => missing.has(other))
   none
 }
@@ -97,7 +113,7 @@ fn Later.waits_for(self, site: Site, awaited: Site) -> Bool {
 // Returns a site, its later neighbors, and the later tiles that could help those to attach while
 // it's empty. No other tile can change what faces it.
 fn Later.gather(self, site: Site) -> Set<Site> {
-  claim every other in result { other == site or @bonds.has(other) }
+  claim @is_gathered(site, result)
 
   // Nothing can help a neighbor that waits for the site, so the search needn't go past one.
   var found = Set.of(site.neighbors().filter(neighbor => @waits_for(neighbor, site)))
@@ -105,6 +121,19 @@ fn Later.gather(self, site: Site) -> Set<Site> {
 
   var pending = site.neighbors()
   while pending.pop() is some(next) {
+    invariant found.has(site) and every other in found { other == site or @bonds.has(other) }
+    invariant every other, _ in @bonds {
+      if site.touches(other) { found.has(other) or pending.has(other) }
+    }
+
+    invariant every other in found {
+      every helper, _ in @bonds {
+        if other != site and not @needs(other, site) and @is_helper(helper, other) {
+          found.has(helper) or pending.has(helper)
+        }
+      }
+    }
+
     if @bonds.has(next) and found.add(next) { pending += @helpers(next) }
   }
 
@@ -113,20 +142,22 @@ fn Later.gather(self, site: Site) -> Set<Site> {
 
 // Returns the neighbors that a later tile might bond to as it attaches.
 fn Later.helpers(self, site: Site) -> List<Site> {
+  claim every other: Site { result.has(other) == @is_helper(other, site) }
+
   bonds = @bonds[site]
   Side.all.filter_map(side => if bonds[Int(side)] > 0 { site.neighbor(side) } else { none })
 }
 
 // Puts back each later tile that's missing and can attach, and returns their sites in that order.
 fn Later.regrow(self, edit missing: Set<Site>) -> List<Site> {
-  claim every site in missing { (old missing).has(site) }
+  claim @is_regrown(old missing, result, missing)
   claim every site in missing {
     if @bonds.has(site) { @is_weak(site, other => missing.has(other)) }
   }
 
   var order = List<Site>(), pending = missing.keys()
   while pending.pop() is some(next) {
-    invariant every site in missing { (old missing).has(site) }
+    invariant @is_regrown(old missing, order, missing)
     invariant every site in missing {
       if @bonds.has(site) and not pending.has(site) { @is_weak(site, other => missing.has(other)) }
     }
@@ -141,4 +172,23 @@ fn Later.regrow(self, edit missing: Set<Site>) -> List<Site> {
   }
 
   order
+}
+
+// Whether each of a detour's tiles sticks in its turn, and then several types stick at its site.
+pub spec fn is_detour(start: Board, board: Board, contested: Site, order: [Site]) -> Bool {
+  opaque
+  board.placed.has(contested)
+    and not start.placed.has(contested)
+    and not order.has(contested)
+    and order.all_distinct(site => site)
+    and (every site in order { board.placed.has(site) and not start.placed.has(site) })
+    and (every at, site in order {
+      sticks(
+        board,
+        tile_of(board, site),
+        site,
+        there => start.placed.has(there) or order[..at].has(there),
+      )
+    })
+    and is_contested(board, contested, there => start.placed.has(there) or order.has(there))
 }
