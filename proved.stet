@@ -1,9 +1,11 @@
-// The generators' promises, stated through the calls that a user makes.
+// The promises of generators and recipes, stated through the calls that a user makes.
 
 import ./src/assembly { board_of }
 import ./src/board { keeps_its_design }
 import ./src/counter { shows_count }
+import ./src/design { has_type }
 import ./src/plan { builds, is_clean }
+import ./src/recipe { is_after, replays_from, takes }
 import ./tiles { Assembly, Boundary, Design, Side, Site }
 
 // Grows a design to its end, inside any boundary that has room for its seed.
@@ -74,3 +76,34 @@ pub fn counter_counts(bits: Int, start: Int, room: Boundary, random_seed: Int) -
 }
 
 fn last_number(bits: Int) -> Int { Int((i128(1) << bits) - 1) }
+
+pub fn recipe_replays(assembly: Assembly, limit: tiles.Limit?) -> Bool {
+  claim succeeds and result
+
+  :several_endings(contest) = assembly.verdict(limit) else return true
+  var by_hand = copy assembly
+  prove replays_from(board_of(assembly), contest)
+  for at, entry in contest.recipe {
+    invariant is_after(board_of(assembly), contest.recipe[..at], board_of(by_hand))
+
+    prove takes(board_of(by_hand), entry)
+    by_hand.attach(entry.site, entry.tile)
+  }
+
+  prove is_after(board_of(assembly), contest.recipe, board_of(by_hand))
+  prove any id, tile in board_of(by_hand).tile_set.types {
+    tile.name == contest.contenders[0] and board_of(by_hand).accepts(contest.site, id)
+  }
+
+  qualifying = by_hand.qualifying(contest.site)
+  spec types = board_of(by_hand).tile_set.types
+  prove every name in contest.contenders { has_type(types, name) }
+  prove every name in qualifying { has_type(types, name) }
+  prove every tile in types {
+    qualifying.has(tile.name) == contest.contenders.has(tile.name)
+  }
+
+  by_hand.tile_at(contest.site) is none
+    and contest.contenders.all(name => qualifying.has(name))
+    and qualifying.all(name => contest.contenders.has(name))
+}

@@ -10,9 +10,8 @@ import ./orders {
   attracts, can_outgrow, carries_on, every_order_ends_alike, had_race, is_only_ending,
   safe_means_no_race, stops_by_itself,
 }
-import ./recipe { Contest, contest_of }
+import ./recipe { Contest, contest_of, replays_from }
 import ./rivals { find_detour }
-import ./tile_set { is_increasing }
 
 pub type Assembly { board: Board, open: Set<Site>, rng: random.Rng }
   // The open sites are exactly those that accept some tile.
@@ -109,7 +108,7 @@ pub fn Assembly.qualifying(self, site: Site) -> List<Text> {
 
   claim @board.tile_set.is_in_order(result)
 
-  @names_of(@board.qualifying(site))
+  @board.tile_set.names_of(@board.qualifying(site))
 }
 
 // Says whether no site inside the boundary accepts any tile.
@@ -221,15 +220,6 @@ fn refresh_around(edit open: Set<Site>, board: Board, site: Site) {
 }
 
 fn Assembly.name_of(self, tile: Size) -> Str { @board.tile_set.types[tile].name }
-
-fn Assembly.names_of(self, tiles: [Size]) -> List<Text> {
-  claim result.size == tiles.size
-  claim every at, tile in tiles { result[at] == @board.tile_set.types[tile].name }
-  claim every id, tile in @board.tile_set.types { result.has(tile.name) == tiles.has(id) }
-  claim if is_increasing(tiles) { @board.tile_set.is_in_order(result) }
-
-  tiles.map(tile => copy @name_of(tile))
-}
 
 // Lets other modules' proofs name the board.
 pub spec fn board_of(assembly: Assembly) -> Board { assembly.board }

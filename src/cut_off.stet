@@ -43,7 +43,7 @@ fn Assembly.cut_off_at(self, site: Site) -> CutOff? {
 
   tiles = @board.tile_set.qualifying(@board.facing(site, @board.steps))
   if tiles.is_empty() { return none }
-  CutOff { site, qualifying: @names_of(tiles) }
+  CutOff { site, qualifying: @board.tile_set.names_of(tiles) }
 }
 
 // Looks only next to tiles, so the boundary's size costs nothing.

@@ -38,7 +38,12 @@ pub fn Assembly.race_at(self, site: Site) -> Race? {
   prove tiles[0] < tiles[1]
     and @qualified(site, @board.tile_set.types[tiles[0]])
     and @qualified(site, @board.tile_set.types[tiles[1]])
-  Race { site, step: placed.step, winner: @name_of(placed.tile), contenders: @names_of(tiles) }
+  Race {
+    site,
+    step: placed.step,
+    winner: @name_of(placed.tile),
+    contenders: @board.tile_set.names_of(tiles),
+  }
 }
 
 // Whether a type would have stuck at the moment when a site was filled.

@@ -1,9 +1,11 @@
 // Cuts a detour down to the evidence that a user can replay.
 
-import ./board { Board }
-import ./grid { Site }
-import ./rivals { Detour }
-import ./tile_set { Facing }
+part proofs/recipe
+
+import ./board { Board, keeps_tiles }
+import ./grid { Side, Site }
+import ./orders { had, is_contested, more_never_hurts, sticks, sticks_alike, tile_of }
+import ./rivals { Detour, is_detour }
 
 // Attaching the recipe's tiles by hand, in order, leaves the site empty with a race to be run.
 pub data Contest {
@@ -14,58 +16,127 @@ pub data Contest {
 
 pub data Attachment { site: Site, tile: Text }
 
-// A recipe that's being cut down. It carries on from the board's first `given` tiles.
+pub fn contest_of(start: Board, board: Board, detour: Detour) -> Contest {
+  proved require keeps_tiles(start, board), is_detour(start, board, detour.site, detour.order)
+  claim replays_from(start, result)
+
+  order = trim(start, board, detour)
+  filled = Set.of(order)
+  facing = board.facing_among(detour.site, there => start.placed.has(there) or filled.has(there))
+  contest = Contest {
+    site: detour.site,
+    recipe: order.map(site => Attachment {
+      site,
+      tile: board.tile_set.types[board.placed[site].tile].name,
+    }),
+    contenders: board.tile_set.names_of(board.tile_set.qualifying(facing)),
+  }
+
+  proof replays(start, board, order, contest)
+  contest
+}
+
+// A detour that's being cut down.
 type Draft {
-  given: Size,
   contested: Site,
   // When each site that's still in it is reached. The contested one is last.
   turns: Map<Site, Size>,
+}
+
+fn Draft.new(detour: Detour) -> Draft {
+  proved require detour.order.all_distinct(site => site), not detour.order.has(detour.site)
+  claim result.is_cut_from(detour)
+  claim every site in detour.order { result.turns.has(site) }
+
+  var turns = Map<Site, Size>.of_pairs([(detour.site, detour.order.size)])
+  for turn, site in detour.order {
+    invariant Draft { contested: detour.site, turns }.is_cut_from(detour)
+    invariant every done in detour.order[..turn] { turns.has(done) }
+
+    turns[site] = turn
+  }
+
+  Draft { contested: detour.site, turns }
 }
 
 // Leaves out each of a detour's tiles that the contest can do without.
 //
 // One pass from the end is enough. A tile is kept for the sake of a later one, whose place is
 // settled by then, and leaving out earlier tiles can only make that need it more.
-pub fn contest_of(board: Board, given: Size, detour: Detour) -> Contest {
-  var draft = Draft { given, contested: detour.site, turns: Map() }
-  for turn, site in detour.order { draft.turns[site] = turn }
-  draft.turns[detour.site] = detour.order.size
+fn trim(start: Board, board: Board, detour: Detour) -> List<Site> {
+  proved require is_detour(start, board, detour.site, detour.order)
+  claim is_detour(start, board, detour.site, result)
 
+  var draft = Draft(detour)
+  proof draft_works(start, board, detour, draft)
   for site in reverse detour.order {
-    if site.neighbors().all(neighbor => draft.works_at(board, neighbor, without: site)) {
+    invariant draft.is_cut_from(detour)
+    invariant every other: Site { draft.works(start, board, other, none) }
+
+    if site.neighbors().all(neighbor => draft.works_without(start, board, neighbor, site)) {
+      spec before = draft
       draft.turns.swap_remove(site)
+      proof still_works(start, board, before, draft, site)
     }
   }
 
-  types = board.tile_set.types
   kept = detour.order.filter(site => draft.turns.has(site))
-  contenders = board.tile_set.qualifying(draft.facing(board, detour.site))
-  Contest {
-    site: detour.site,
-    recipe: kept.map(site => Attachment { site, tile: types[board.placed[site].tile].name }),
-    contenders: contenders.map(tile => copy types[tile].name),
-  }
+  proof is_still_detour(start, board, detour, draft, kept)
+  kept
 }
 
-// Says whether a site would still take its tile in its turn, or still be contested.
-fn Draft.works_at(self, board: Board, site: Site, without: Site? = none) -> Bool {
-  if not @turns.has(site) { return true }
-  facing = @facing(board, site, without)
+// Says whether a site would still take its tile, or still be contested, if another were left out.
+fn Draft.works_without(self, start: Board, board: Board, site: Site, left_out: Site) -> Bool {
+  proved require every other, _ in @turns { board.placed.has(other) }
+  claim result == @works(start, board, site, left_out)
+
+  turn = @turns.get(site) else return true
+  facing = board.facing_among(site, there => there != left_out and @has_filled(start, there, turn))
+  set = board.tile_set
   if site == @contested {
-    board.tile_set.qualifying(facing).size >= 2
+    set.qualifying(facing).size >= 2
   } else {
-    board.tile_set.bonds(board.placed[site].tile, facing).sum(bond => i128(bond))
-      >= board.tile_set.threshold
+    set.bonds(board.placed[site].tile, facing).sum(bond => i128(bond)) >= set.threshold
   }
 }
 
-// Returns the glues that face a site when its turn comes.
-fn Draft.facing(self, board: Board, site: Site, without: Site? = none) -> Facing {
-  turn = @turns[site]
-  board.facing_among(site, neighbor => neighbor != without and @is_filled(board, neighbor, turn))
+fn Draft.has_filled(self, start: Board, site: Site, before: Size) -> Bool {
+  start.placed.has(site) or (@turns.get(site) is some(turn) and turn < before)
 }
 
-fn Draft.is_filled(self, board: Board, site: Site, before: Size) -> Bool {
-  (board.placed.position(site) is some(at) and at < @given)
-    or (@turns.get(site) is some(turn) and turn < before)
+// Whether each of the recipe's entries is accepted in its turn, and then the site accepts just the
+// contenders, which are at least two, in the design's order.
+pub spec fn replays_from(start: Board, contest: Contest) -> Bool {
+  opaque
+  contest.contenders.size >= 2
+    and start.tile_set.is_in_order(contest.contenders)
+    and (every at, entry in contest.recipe {
+      every other: Board {
+        if is_after(start, contest.recipe[..at], other) { takes(other, entry) }
+      }
+    })
+    and every other: Board {
+      if is_after(start, contest.recipe, other) {
+        every id, tile in other.tile_set.types {
+          contest.contenders.has(tile.name) == other.accepts(contest.site, id)
+        }
+      }
+    }
+}
+
+// Whether a board has the start's tiles and a recipe's, and no others.
+pub spec fn is_after(start: Board, recipe: [Attachment], board: Board) -> Bool {
+  opaque
+  keeps_tiles(start, board)
+    and (every site: Site {
+      board.placed.has(site) == (start.placed.has(site) or recipe.any(entry => entry.site == site))
+    })
+    and every entry in recipe {
+      board.placed.get(entry.site) is some(placed)
+        and board.tile_set.types[placed.tile].name == entry.tile
+    }
+}
+
+pub spec fn takes(board: Board, entry: Attachment) -> Bool {
+  any id, tile in board.tile_set.types { tile.name == entry.tile and board.accepts(entry.site, id) }
 }

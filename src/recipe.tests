@@ -5,7 +5,7 @@ import ./grid { Boundary }
 // need the glues that they're given.
 fn contest_after(take order: List<Site>, take rivals: List<TileType>) -> Contest {
   water = TileType { name: "water", north: "wet", east: "wet", south: "wet", west: "wet" }
-  var board = Board(Design {
+  start = Board(Design {
     tiles: [water] + rivals,
     strengths: Map.of_pairs([("wet", 1)]),
     threshold: 1,
@@ -13,8 +13,9 @@ fn contest_after(take order: List<Site>, take rivals: List<TileType>) -> Contest
     boundary: Boundary(Site(0, 0), Site(2, 2)),
   })
 
+  var board = copy start
   for site in order { board.place(site, 0) }
-  contest_of(board, 1, Detour { site: Site(1, 1), order })
+  contest_of(start, board, Detour { site: Site(1, 1), order })
 }
 
 test "a recipe keeps the tiles that lead to the rival's hold, and no others" {

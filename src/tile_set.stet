@@ -129,6 +129,15 @@ pub fn TileSet.find(self, name: Str) -> Size? {
   try @by_name.get(name)
 }
 
+pub fn TileSet.names_of(self, tiles: [Size]) -> List<Text> {
+  claim result.size == tiles.size
+  claim every at, tile in tiles { result[at] == @types[tile].name }
+  claim every id, tile in @types { result.has(tile.name) == tiles.has(id) }
+  claim if is_increasing(tiles) { @is_in_order(result) }
+
+  tiles.map(tile => copy @types[tile].name)
+}
+
 // Returns the strength of the bond between two sides, which is 0 if their glues don't match.
 pub fn TileSet.bond(self, own: Str?, other: Str?) -> Int {
   claim result == @matching_strength(own, other)

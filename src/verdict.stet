@@ -27,6 +27,8 @@ pub fn Assembly.verdict(self, limit: Limit? = none) -> Verdict {
     stops_by_itself(@board, ending.assembly.board)
   }
 
+  claim if result is :several_endings(contest) { replays_from(@board, contest) }
+
   claim if result is :undecided { limit is some(most) and can_outgrow(@board, most) }
   claim if result is :one_ending(ending) and limit is some(most) {
     ending.assembly.tile_count() <= @tile_count() + most
@@ -35,7 +37,7 @@ pub fn Assembly.verdict(self, limit: Limit? = none) -> Verdict {
   var trial = copy self
   trial.grow_until_race(limit)
   if find_detour(@board, trial.board) is some(detour) {
-    return :several_endings(contest_of(trial.board, @tile_count(), detour))
+    return :several_endings(contest_of(@board, trial.board, detour))
   }
 
   proof safe_means_no_race(@board, trial.board)
