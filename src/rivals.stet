@@ -134,7 +134,10 @@ fn Later.gather(self, site: Site) -> Set<Site> {
       }
     }
 
+    decreases (@bonds.size + 1 - found.size, pending.size)
+
     if @bonds.has(next) and found.add(next) { pending += @helpers(next) }
+    proof pigeonhole(found.keys(), other => other, @bonds.keys() + [site])
   }
 
   found
@@ -161,6 +164,8 @@ fn Later.regrow(self, edit missing: Set<Site>) -> List<Site> {
     invariant every site in missing {
       if @bonds.has(site) and not pending.has(site) { @is_weak(site, other => missing.has(other)) }
     }
+
+    decreases (missing.size, pending.size)
 
     if missing.has(next)
         and @bonds.has(next)

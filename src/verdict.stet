@@ -16,6 +16,8 @@ pub type Limit = Int where it >= 0
 // only if some order adds more tiles than the limit. With no limit, a design that never stops by
 // itself may fill its boundary, so give one if that may be too large.
 pub fn Assembly.verdict(self, limit: Limit? = none) -> Verdict {
+  claim never panics
+  claim terminates
   claim if result is :one_ending(ending) {
     ending.assembly.is_finished()
       and carries_on(@board, ending.assembly.board)
@@ -60,8 +62,10 @@ fn Assembly.grow_until_race(edit self, limit: Limit?) {
   while limit != @tile_count() - given {
     invariant carries_on(old @board, @board)
     invariant if limit is some(most) { @tile_count() <= given + most }
+    decreases @board.boundary.area() - @board.placed.size
 
     site = @step() else return
+    proof area_is_enough(@board.boundary, @board.placed.keys())
     if @race_at(site) is not none { return }
   }
 }
