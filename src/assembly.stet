@@ -7,10 +7,10 @@ import ./board { Board, adds_one, glue_at, glues_around, keeps_tiles }
 import ./design { Design, DesignError, TileType, has_type }
 import ./grid { Boundary, Side, Site, area_is_enough, is_across }
 import ./orders {
-  attracts, can_outgrow, carries_on, every_order_ends_alike, had_race, is_only_ending,
-  safe_means_no_race, stops_by_itself,
+  attracts, can_outgrow, carries_further, carries_on, every_order_ends_alike, had_race,
+  is_only_ending, safe_means_no_race, stops_by_itself,
 }
-import ./recipe { Contest, contest_of, replays_from }
+import ./recipe { Contest, contest_of, has_nothing_to_spare, replays_from }
 import ./rivals { find_detour }
 
 pub type Assembly { board: Board, open: Set<Site>, rng: random.Rng }

@@ -207,6 +207,7 @@ pub proof fn keeps_its_design(design: Design, before: Board, after: Board) {
 pub spec fn adds_one(before: Board, after: Board, site: Site) -> Bool {
   not before.placed.has(site)
     and after.placed.get(site)?.step == before.steps + 1
+    and after.steps == before.steps + 1
     and after.placed.size == before.placed.size + 1
     and every other: Site {
       other == site or after.placed.get(other) == before.placed.get(other)

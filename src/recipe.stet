@@ -1,6 +1,6 @@
 // Cuts a detour down to the evidence that a user can replay.
 
-part proofs/recipe
+part proofs/recipe, proofs/spare
 
 import ./board { Board, keeps_tiles }
 import ./grid { Side, Site }
@@ -18,7 +18,7 @@ pub data Attachment { site: Site, tile: Text }
 
 pub fn contest_of(start: Board, board: Board, detour: Detour) -> Contest {
   proved require keeps_tiles(start, board), is_detour(start, board, detour.site, detour.order)
-  claim replays_from(start, result)
+  claim replays_from(start, result) and has_nothing_to_spare(start, result)
 
   order = trim(start, board, detour)
   filled = Set.of(order)
@@ -33,6 +33,7 @@ pub fn contest_of(start: Board, board: Board, detour: Detour) -> Contest {
   }
 
   proof replays(start, board, order, contest)
+  proof spares_nothing(start, board, order, contest)
   contest
 }
 
@@ -46,7 +47,7 @@ type Draft {
 fn Draft.new(detour: Detour) -> Draft {
   proved require detour.order.all_distinct(site => site), not detour.order.has(detour.site)
   claim result.is_cut_from(detour)
-  claim every site in detour.order { result.turns.has(site) }
+  claim every turn, site in detour.order { result.turns.get(site) == turn }
 
   var turns = Map<Site, Size>.of_pairs([(detour.site, detour.order.size)])
   for turn, site in detour.order {
@@ -66,22 +67,32 @@ fn Draft.new(detour: Detour) -> Draft {
 fn trim(start: Board, board: Board, detour: Detour) -> List<Site> {
   proved require is_detour(start, board, detour.site, detour.order)
   claim is_detour(start, board, detour.site, result)
+  claim is_trimmed(start, board, detour.site, result)
 
   var draft = Draft(detour)
   proof draft_works(start, board, detour, draft)
-  for site in reverse detour.order {
+  for at, site in reverse detour.order {
     invariant draft.is_cut_from(detour)
     invariant every other: Site { draft.works(start, board, other, none) }
+    invariant every other, turn in draft.turns {
+      if at <= turn < detour.order.size { draft.needs(start, board, other) }
+    }
+
+    invariant every turn in 0..at { draft.turns.get(detour.order[turn]) == turn }
 
     if site.neighbors().all(neighbor => draft.works_without(start, board, neighbor, site)) {
       spec before = draft
       draft.turns.swap_remove(site)
       proof still_works(start, board, before, draft, site)
+      proof still_needs(start, board, before, draft, site)
+    } else {
+      proof is_needed(start, board, draft, site)
     }
   }
 
   kept = detour.order.filter(site => draft.turns.has(site))
   proof is_still_detour(start, board, detour, draft, kept)
+  proof is_all_needed(start, board, draft, kept)
   kept
 }
 
@@ -139,4 +150,39 @@ pub spec fn is_after(start: Board, recipe: [Attachment], board: Board) -> Bool {
 
 pub spec fn takes(board: Board, entry: Attachment) -> Bool {
   any id, tile in board.tile_set.types { tile.name == entry.tile and board.accepts(entry.site, id) }
+}
+
+pub spec fn has_nothing_to_spare(start: Board, contest: Contest) -> Bool {
+  every at in 0..contest.recipe.size { is_missed(start, contest, at) }
+}
+
+// Whether leaving out an entry has a later one refused, or leaves the site uncontested.
+spec fn is_missed(start: Board, contest: Contest, left_out: Int) -> Bool {
+  opaque
+  if not (0 <= left_out < contest.recipe.size) { return false }
+  shorter = contest.recipe.without(left_out)
+  leaves_no_race(start, shorter, contest.site)
+    or any at in left_out..shorter.size { is_refused(start, shorter[..at], shorter[at]) }
+}
+
+spec fn is_refused(start: Board, recipe: [Attachment], next: Attachment) -> Bool {
+  opaque
+  every other: Board {
+    if is_after(start, recipe, other) { not takes(other, next) }
+  }
+}
+
+spec fn leaves_no_race(start: Board, recipe: [Attachment], site: Site) -> Bool {
+  opaque
+  every other: Board {
+    every one: Size {
+      every two: Size {
+        if is_after(start, recipe, other)
+            and other.accepts(site, one)
+            and other.accepts(site, two) {
+          one == two
+        }
+      }
+    }
+  }
 }

@@ -29,7 +29,9 @@ pub fn Assembly.verdict(self, limit: Limit? = none) -> Verdict {
     stops_by_itself(@board, ending.assembly.board)
   }
 
-  claim if result is :several_endings(contest) { replays_from(@board, contest) }
+  claim if result is :several_endings(contest) {
+    replays_from(@board, contest) and has_nothing_to_spare(@board, contest)
+  }
 
   claim if result is :undecided { limit is some(most) and can_outgrow(@board, most) }
   claim if result is :one_ending(ending) and limit is some(most) {
@@ -64,7 +66,9 @@ fn Assembly.grow_until_race(edit self, limit: Limit?) {
     invariant if limit is some(most) { @tile_count() <= given + most }
     decreases @board.boundary.area() - @board.placed.size
 
+    spec before = @board
     site = @step() else return
+    proof carries_further(old @board, before, @board, site)
     proof area_is_enough(@board.boundary, @board.placed.keys())
     if @race_at(site) is not none { return }
   }
