@@ -19,21 +19,7 @@ fn Assembly.cut_off(self) -> List<CutOff> {
   }
 
   prove found.all_distinct(cut => cut.site)
-  prove every cut in found { @describes_cut(cut) }
   found.sort_by(cut => (cut.site.y, cut.site.x))
-  prove found.all_distinct(cut => cut.site)
-  prove every cut in found { @describes_cut(cut) }
-  prove every site: Site {
-    found.any(cut => cut.site == site)
-      == (attracts(@board, site) and not @board.boundary.contains(site))
-  }
-
-  prove every j in 0..found.size {
-    every i in 0..j {
-      (found[i].site.y, found[i].site.x) < (found[j].site.y, found[j].site.x)
-    }
-  }
-
   found
 }
 

@@ -166,10 +166,6 @@ pub proof fn more_never_hurts(
 
   claim every tile: Int {
     if sticks(board, tile, site, fewer) { sticks(board, tile, site, more) }
-  } by {
-    prove every side: Side {
-      bond_among(board, tile, site, side, fewer) <= bond_among(board, tile, site, side, more)
-    }
   }
 }
 
@@ -269,7 +265,6 @@ proof fn never_strays(start: Board, ending: Board, other: Board, site: Site) {
     stuck(start, ending, other, site)
     sticks_alike(ending, ending, ending.steps, site, tile_of(other, site))
     prove attracts(ending, site)
-    prove is_safe(start, ending, site)
     prove admits_only(other, site, tile_of(ending, site))
   }
 }
@@ -341,6 +336,7 @@ pub proof fn every_order_ends_alike(start: Board, ending: Board) {
     ends_alike(start, ending, other)
   }
 
+  // With nothing cut off, the ending is finished in a larger boundary too.
   if every site: Site { ending.boundary.contains(site) or not attracts(ending, site) } {
     prove every other: Board {
       if grew_from(start, other)

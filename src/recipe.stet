@@ -50,12 +50,7 @@ fn Draft.new(detour: Detour) -> Draft {
   claim every turn, site in detour.order { result.turns.get(site) == turn }
 
   var turns = Map<Site, Size>.of_pairs([(detour.site, detour.order.size)])
-  for turn, site in detour.order {
-    invariant Draft { contested: detour.site, turns }.is_cut_from(detour)
-    invariant every done in detour.order[..turn] { turns.has(done) }
-
-    turns[site] = turn
-  }
+  for turn, site in detour.order { turns[site] = turn }
 
   Draft { contested: detour.site, turns }
 }

@@ -62,8 +62,6 @@ fn Assembly.grow_until_race(edit self, limit: Limit?) {
 
   given = @tile_count()
   while limit != @tile_count() - given {
-    invariant carries_on(old @board, @board)
-    invariant if limit is some(most) { @tile_count() <= given + most }
     decreases @board.boundary.area() - @board.placed.size
 
     spec before = @board

@@ -160,6 +160,7 @@ proof fn is_safe_at_once(later: Later, start: Board, board: Board, site: Site) {
 
   claim is_safe(start, board, site)
 
+  // They're no stronger when they lack each other too.
   prove every absent: Site {
     if later.needs(absent, site) {
       later.is_weak(absent, other => other == site or later.needs(other, site))

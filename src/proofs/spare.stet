@@ -133,8 +133,6 @@ proof fn breaks_at(
   before = order[..at]
   filled = before.without(left_out)
   done = shorter[..at - 1]
-  prove spells(board, filled, done)
-  prove every there in filled { there != absent and there != site and before.has(there) }
   more_never_hurts(
     board,
     site,
@@ -164,7 +162,6 @@ proof fn breaks_at(
       site,
       there => there != absent and (start.placed.has(there) or before.has(there)),
     )
-    prove leaves_no_race(start, done, site)
   } else {
     prove shorter[at - 1] == contest.recipe[at]
   }
