@@ -1,9 +1,10 @@
-// The promises of generators and recipes, stated through the calls that a user makes.
+// The promises of generators and verdicts, stated through the calls that a user makes.
 
 import ./src/assembly { board_of }
-import ./src/board { keeps_its_design }
+import ./src/board { keeps_its_design, keeps_tiles }
 import ./src/counter { shows_count }
 import ./src/design { has_type }
+import ./src/orders { grew_from, heads_for }
 import ./src/plan { builds, is_clean }
 import ./src/recipe { is_after, replays_from, takes }
 import ./tiles { Assembly, Boundary, Design, Side, Site }
@@ -76,6 +77,23 @@ pub fn counter_counts(bits: Int, start: Int, room: Boundary, random_seed: Int) -
 }
 
 fn last_number(bits: Int) -> Int { Int((i128(1) << bits) - 1) }
+
+pub fn ending_comes_true(assembly: Assembly, by_hand: [tiles.Attachment], site: Site) -> Bool {
+  claim if succeeds { result }
+
+  :one_ending(ending) = assembly.verdict() else return true
+  var grown = copy assembly
+  for entry in by_hand {
+    invariant keeps_tiles(board_of(assembly), board_of(grown))
+
+    grown.attach(entry.site, entry.tile)
+  }
+
+  grown.grow()
+  prove grew_from(board_of(assembly), board_of(grown))
+  prove heads_for(board_of(grown), board_of(ending.assembly))
+  grown.tile_at(site) == ending.assembly.tile_at(site)
+}
 
 pub fn recipe_replays(assembly: Assembly, limit: tiles.Limit?) -> Bool {
   claim succeeds and result

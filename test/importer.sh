@@ -25,6 +25,12 @@ fn grow(design: Design) -> Assembly {
   assembly
 }
 
+fn ending_of(design: Design) -> tiles.Ending? {
+  claim if succeeds and result is some(ending) { ending.assembly.is_finished() }
+
+  if Assembly(design).verdict() is :one_ending(ending) { ending } else { none }
+}
+
 // Judges a design as it is, and then with its types renamed and with others that never attach.
 fn judge(design: Design, decoys: List<TileType>) {
   disguised = Design {
@@ -34,7 +40,7 @@ fn judge(design: Design, decoys: List<TileType>) {
   }
 
   for asked in [design, disguised] {
-    if Assembly(asked).verdict() is :one_ending(ending) {
+    if ending_of(asked) is some(ending) {
       Console.print("one ending of {ending.assembly.tile_count()}, {ending.cut_off.size} cut off")
     }
   }
