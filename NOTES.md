@@ -29,3 +29,4 @@ None.
 - A verdict's limit is any Int from 0 up. A negative one is the caller's mistake, and panics.
 - A verdict follows the assembly's own random order up to the limit. If the tiles that it grew show a contest, it says "several endings" even though growth isn't finished. So which contest it names, and whether a limit is enough to find one, may depend on the random seed.
 - A recipe has no entry to spare, but a shorter one may exist.
+- Copies of an assembly share its tile types, so that a verdict's cost doesn't go by their number. Stet therefore doesn't let a `const` hold an assembly, though one can hold a design.

@@ -1,5 +1,5 @@
 # tiles
-A Stet package that grows structures from a seed. Square tiles carry a glue on each side, and stick wherever the strengths of their matching glues add up to a threshold. It reports what supported each tile, which edges mismatch, and where different tiles raced for a site. This is Winfree's abstract tile assembly model, inside a boundary.
+A Stet package that grows structures from a seed. Square tiles carry a glue on each side, and stick wherever the strengths of their matching glues add up to a threshold. It reports what supported each tile, which edges mismatch, and where different tiles raced for a site. It can also tell whether a design always builds the same thing. This is Winfree's abstract tile assembly model, inside a boundary.
 
 Add it to your program with `stet add PATH lab/tiles`, where PATH is this folder. It needs no permissions.
 
@@ -57,6 +57,60 @@ fn main() {
 ```
 demo/main.stet goes on to trace a carry, and adds a faulty tile that causes races and a mismatch.
 
+## Does it always build the same thing?
+`verdict()` judges every order of growth from the tiles in place, and changes nothing. Here a short arm and a long one grow toward the same site. The short one usually fills it first, so most runs show no race.
+
+```stet
+import lab/tiles { Assembly, Boundary, Design, Site, TileType }
+
+fn main() {
+  var assembly = Assembly(Design {
+    tiles: [
+      TileType { name: "left", east: "a" },
+      TileType { name: "stub", west: "a" },
+      TileType { name: "right", west: "b" },
+      TileType { name: "arm", east: "b", west: "c" },
+      TileType { name: "wrist", east: "c", west: "d" },
+      TileType { name: "hand", east: "d" },
+    ],
+    strengths: Map.of_pairs([("a", 1), ("b", 1), ("c", 1), ("d", 1)]),
+    threshold: 1,
+    seed: Map.of_pairs([(Site(0, 0), "left"), (Site(4, 0), "right")]),
+    boundary: Boundary(Site(0, 0), Site(4, 0)),
+  })
+
+  match assembly.verdict() {
+    :one_ending(ending) => Console.print("always {ending.assembly.tile_count()} tiles")
+    :undecided => Console.print("it grew past the limit")
+    :several_endings(contest) => {
+      Console.print("{contest.contenders.join(" and ")} can race for {contest.site}")
+      for entry in contest.recipe {
+        assembly.attach(entry.site, entry.tile)
+        Console.print("attached {entry.tile} at {entry.site}")
+      }
+
+      Console.print("now {assembly.qualifying(contest.site).join(" and ")} qualify")
+    }
+  }
+}
+```
+```text
+stub and hand can race for (1, 0)
+attached arm at (3, 0)
+attached wrist at (2, 0)
+now stub and hand qualify
+```
+
+| Verdict | What it gives |
+|-|-|
+| `:one_ending(ending)` | Every order ends alike. `ending.assembly` is that ending, grown on from this assembly. `ending.cut_off` has each `site` outside the boundary that would accept a tile, with its `qualifying` types, by rows from south to north and then from west to east. With none, the design stops by itself. |
+| `:several_endings(contest)` | Some endings differ, if only by a type's name. Attach each `site` and `tile` of `contest.recipe`, and two or more `contest.contenders` qualify at `contest.site`. No entry can be left out. Asking again gives the same contest. |
+| `:undecided` | Only if you give a limit, as in `verdict(limit: 10_000)`, and some order adds more tiles than that. One ending that needs more is always undecided. |
+
+**Give a limit if a design may grow without end in a vast boundary.** A verdict grows a copy of the assembly once, so its time and memory go by the tiles in place and those that it adds, whatever the boundary's size.
+
+A counter or a rectangle of a million tiles takes 1 to 3 seconds, also with its types renamed or with others that never attach. **The slower designs** are those where, at many sites, a rival type would fit against a later neighbor, and that neighbor rests on the site only by a long way round. Each such site costs as much as the tiles on its way round, so at worst the time goes by the square of the number of tiles. A path that doubles back, and offers a rival a hold all along its way out, takes 0.1 seconds for the 2,500 tiles that a 50 by 50 boundary holds, 2 seconds for 10,000, and minutes for 100,000.
+
 ## An assembly's calls
 | Call | What it does |
 |-|-|
@@ -72,9 +126,10 @@ demo/main.stet goes on to trace a carry, and adds a faulty tile that causes race
 | `trace_support(site)` | The tile, its supporters, theirs and so on, back to the seed. |
 | `races()`, `race_at(site)` | The sites that were filled while several types qualified. |
 | `mismatches()` | The edges where two tiles touch with different glues, or with a glue against a bare side. |
+| `verdict(limit = none)` | Whether every order of growth from here ends alike. `limit` is any Int from 0 up. |
 | `draw(view)` | A picture in text, with each type's `label`, and `+` for an open site. |
 
-Races describe one run. Another order may have races that this one didn't, and that order may be rare. So other random seeds can show that a design has several outcomes, but never that it has just one. Look at `mismatches()` too: where two growing arms meet, there's often a mismatch but no race.
+Races describe one run. Another order may have races that this one didn't, and that order may be rare. Only `verdict` can show that a design has just one ending.
 
 Time and memory go by the number of tiles and types, and not by the boundary's size. A counter or a rectangle of a million tiles grows in about a second. A site takes longer when many types qualify there, but the types that don't qualify cost it nothing, whatever glues they share.
 
@@ -95,12 +150,20 @@ Time and memory go by the number of tiles and types, and not by the boundary's s
 - `trace_support` always ends, and gives exactly a tile, its supporters, theirs and so on. They're in the order they attached, so each comes after all of its supporters.
 - Every mismatched edge is reported, with the right neighbor and glues, and no other edge is.
 
+**Verdicts.** These hold for every assembly, at any moment, with any limit or none.
+- "One ending" means that every order of growth from there ends in just that structure. Its assembly is finished, and carries on from the one that was asked.
+- The cut-off sites are exactly those outside the boundary that would accept a tile. Each comes once, in the order of rows, with exactly its types in the design's order. With none, it's also the only ending in every larger boundary.
+- With "several endings", each entry of the recipe attaches in its turn. The site is then empty, and the contenders are exactly the types that qualify there: at least two, in the design's order.
+- If any one entry is left out, a later one is refused or fewer than two types qualify.
+- "Undecided" needs a limit, and an order that adds more tiles than that. "One ending" never adds more than the limit.
+- A verdict always comes. It only reads the assembly, so the compiler ensures that asking changes nothing.
+
 **Generators.** These hold for every size and start, in every order of growth, and inside any boundary.
 - `rectangle` and `counter` refuse just the arguments that are out of range, with the right error, and their designs are accepted.
 - No tile attaches outside the intended shape, and there's no race or mismatch. If the boundary has room for the shape, finished growth has filled all of it.
 - Each tile in a counter's row y is labeled with its bit of start + y.
 
-**Panics.** Neither generator panics, and nor does any of an assembly's calls. But a `count` that doesn't fit in a `Size`, such as -1, panics in your program before `grow_by` starts.
+**Panics.** Neither generator panics, and nor does any of an assembly's calls. But a `count` that doesn't fit in a `Size`, such as -1, panics in your program before `grow_by` starts. So does a negative `limit`, before `verdict` does.
 
 ### Where the proofs stop
 - They say nothing of time or memory. A rectangle, a view or endless growth that's too large for the machine still runs out of it.
@@ -109,12 +172,13 @@ Time and memory go by the number of tiles and types, and not by the boundary's s
 
 ## What's only tested
 - **Chance.** Over 6,000 random seeds, a step picks evenly among up to 12 sites and 9 types, whatever the strength of the bond. A random seed repeats its order.
-- **Speed.** Designs of up to 160,000 types grow within a test's limits, though their types share glues.
+- **Speed.** Designs of up to 160,000 types grow within a test's limits, though their types share glues. Verdicts come within them too, with many idle types, many rivals that can't come, or a long recipe.
 - **Pictures,** including the labels of a rectangle's tiles.
 - **Growing a trace again** from its own tiles alone.
 - **Details:** the order of the seed's tiles in `placements`, the number of types in a generated design, and the wording of errors.
 
 The tests also check the proved rules in another way, in case a claim says the wrong thing.
 - Random designs are compared at each step with a plain model, which shares no code with the package.
+- Verdicts on 5,000 small random designs are compared with another model, which tries every order.
 - Counters are grown in full from every start up to 6 bits, and for a few rows at any width, across a carry into each place. Rectangles are grown at random sizes up to 40 by 40, and with arms of up to 70,000 tiles.
-- test/importer.sh imports the package into a new program, and grows a million tiles of each.
+- test/importer.sh imports the package into a new program, and grows and judges a million tiles of each.
