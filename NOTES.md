@@ -1,7 +1,7 @@
 # Notes
 
 ## Open questions
-None.
+- Should an edge be able to move inward past a tile? The ticket on moving the boundary lets each edge move inward, and names no refusal, but rule 2 says that no tile leaves or lies outside the boundary. For now rule 2 wins: such a move is refused, and changes nothing.
 
 ## Rules that must always hold
 1. A tile attaches only if its glues that match the tiles already there add up to the threshold.
@@ -10,10 +10,11 @@ None.
 4. Every site that was filled while several types qualified is reported, with all of those types, and no other site is.
 5. A tile's supporters are exactly the neighbors that it bonded to when it attached.
 6. Every edge where two tiles touch with different glues is reported, once.
-7. A generated counter or rectangle grows into just that, in any order, and stops by itself.
+7. A generated counter or rectangle grows into just that, in any order, and stops by itself. If it's grown in stages, it ends as the same structure as in one go, once it has room.
 8. A verdict is never wrong. It's "one ending" only if every order of growth from the tiles in place ends in just that structure, and "several endings" only with a recipe that replays to a real race.
 9. If there's one ending and no cut-off site, it's also the only ending in any larger boundary.
 10. Asking for a verdict changes nothing, not even the assembly's later random growth.
+11. Moving the boundary rewrites no history: the steps, supporters and races so far read just as they did.
 
 ## Other rules
 - A design is refused if its threshold is below 1, a strength is negative, a tile has a glue with no strength given, two types share a name, or its seed is empty, names an unknown type or reaches outside the boundary.
@@ -26,6 +27,8 @@ None.
 - Types with different names race even if their glues are the same. A tile that's attached by hand can win a race too.
 - Each step picks evenly among the open sites, and then evenly among the types that qualify there. A stronger bond isn't likelier to win.
 - Sizes have no fixed limit.
+- A refused move of the boundary names the first tile that it would leave outside, in the order of `placements`. None of its edges move. A boundary whose corners are the wrong way round has no sites, so it's always refused.
+- Moving the boundary away and back again may change the later random order.
 - A verdict's limit is any Int from 0 up. A negative one is the caller's mistake, and panics.
 - A verdict follows the assembly's own random order up to the limit. If the tiles that it grew show a contest, it says "several endings" even though growth isn't finished. So which contest it names, and whether a limit is enough to find one, may depend on the random seed.
 - A recipe has no entry to spare, but a shorter one may exist.
