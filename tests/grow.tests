@@ -1,4 +1,4 @@
-import tiles { Assembly, Boundary, Design, Site }
+import tiles { Assembly, Boundary, Design, Site, TileType }
 import ./designs { flood, square }
 
 test "growth stops by itself when nothing more sticks" (random_seed: Int) {
@@ -44,4 +44,21 @@ test "growth reaches the far corners of the grid" {
   var assembly = Assembly(flood(Site(x, y), Boundary(Site(x, y), Site(x + 1, y + 1))))
   assembly.grow()
   expect assembly.tile_count() == 4
+}
+
+// The steps and types of a run, a row at a time, where two types race for every site.
+fn recorded_run(random_seed: Int) -> Text {
+  var design = flood(Site(1, 1), Boundary(Site(0, 0), Site(3, 2)))
+  design.tiles.push(TileType { ..design.tiles[0], name: "oil" })
+  var assembly = Assembly(design, random_seed)
+  assembly.grow()
+  by_rows = assembly.placements().sorted_by(placed => (placed.site.y, placed.site.x))
+  by_rows.map(placed => "{placed.tile[..1]}{placed.step}").join(" ")
+}
+
+// A caller's saved random seed has to give the same run after the package changes.
+test recorded_run {
+  0  => "w6 o1 o7 w10 o4 w0 w8 w9 o5 w2 o3 w11"
+  7  => "o2 w1 o3 w9 w5 w0 o8 w10 o6 w4 o7 o11"
+  -1 => "o3 o1 w6 w10 o2 w0 o4 o9 w7 o8 o5 o11"
 }
