@@ -211,11 +211,7 @@ fn refresh_around(edit open: Set<Site>, board: Board, site: Site) {
 
   for side in Side.all {
     neighbor = site.neighbor(side) else continue
-    if board.qualifying(neighbor).is_empty() {
-      open.swap_remove(neighbor)
-    } else {
-      open.add(neighbor)
-    }
+    if board.accepts_any(neighbor) { open.add(neighbor) } else { open.swap_remove(neighbor) }
   }
 }
 

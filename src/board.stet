@@ -106,6 +106,14 @@ pub fn Board.qualifying(self, site: Site) -> List<Size> {
   if @is_vacant(site) { @tile_set.qualifying(@facing(site, @steps)) } else { [] }
 }
 
+// Says whether some type could attach at a site now, without listing them.
+pub fn Board.accepts_any(self, site: Site) -> Bool {
+  claim never panics
+  claim result == @is_open(site)
+
+  @is_vacant(site) and @tile_set.any_sticks(@facing(site, @steps))
+}
+
 pub fn Board.place(edit self, site: Site, tile: Size) {
   proved require @accepts(site, tile)
   claim @steps == old @steps + 1 and @placed.get(site) == Placed { tile, step: @steps }

@@ -15,6 +15,7 @@ test "only an empty site inside the boundary, next to a tile, accepts one" {
   board = Board(chain())
   expect board.qualifying(Site(1, 0)) == [0]
   expect board.qualifying(each(Site(-1, 0), Site(0, 0), Site(2, 0))) == []
+  expect [-1, 0, 1, 2].filter(x => board.accepts_any(Site(x, 0))) == [1]
 }
 
 test "a site's past doesn't include neighbors that came later" {

@@ -48,7 +48,7 @@ pub fn find_detour(start: Board, board: Board) -> Detour? {
     site = board.placed.key_at(at)
     tile = board.placed.value_at(at).tile
     facing = board.facing_among(site, neighbor => not later.waits_for(neighbor, site))
-    if board.tile_set.has_rival(tile, facing) {
+    if board.tile_set.any_sticks(facing, besides: tile) {
       if later.way_round(start, board, site) is some(regrown) {
         earlier = board.placed.keys()[start.placed.size..at]
         proof joins_up(later, start, board, at, regrown, earlier + regrown)
@@ -80,7 +80,7 @@ fn Later.way_round(self, start: Board, board: Board, site: Site) -> List<Site>? 
   spec gathered = missing
   regrown = @regrow(edit missing)
   facing = board.facing_among(site, neighbor => not missing.has(neighbor))
-  if board.tile_set.has_rival(board.placed[site].tile, facing) {
+  if board.tile_set.any_sticks(facing, besides: board.placed[site].tile) {
     proof gets_round(self, start, board, site, gathered, regrown, missing)
     return regrown
   }

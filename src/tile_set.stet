@@ -192,9 +192,9 @@ pub fn TileSet.qualifying(self, facing: Facing) -> List<Size> {
   found
 }
 
-// Says whether some other type would stick. Unlike listing them, it takes no longer if many would.
-pub fn TileSet.has_rival(self, tile: Size, facing: Facing) -> Bool {
-  claim result == any id, other in @types { id != tile and @reaches_threshold(other, facing) }
+// Says whether some type would stick. Unlike listing them, it takes no longer if many would.
+pub fn TileSet.any_sticks(self, facing: Facing, besides: Size? = none) -> Bool {
+  claim result == any id, other in @types { besides != id and @reaches_threshold(other, facing) }
 
   offered = look_up_all(facing, @strengths)
   grips = grips_of(offered, @threshold)
@@ -206,7 +206,7 @@ pub fn TileSet.has_rival(self, tile: Size, facing: Facing) -> Bool {
     sticks_by_a_grip(glues_of(other, @strengths), offered, @threshold)
   }
 
-  grips.any(grip => @by_grip.get(grip) is some(ids) and ids.any(id => id != tile))
+  grips.any(grip => @by_grip.get(grip) is some(ids) and ids.any(id => besides != id))
 }
 
 // The rule for sticking, which the package's claims are written in terms of.

@@ -51,6 +51,6 @@ test "a type isn't its own rival, even if it sticks in two ways" {
     TileType { name: "by east", east: "strong" },
   ])
 
-  expect not set.has_rival(0, ["strong", none, none, "strong"])
-  expect set.has_rival(each(0, 1), ["strong", "strong", none, none])
+  expect not set.any_sticks(["strong", none, none, "strong"], besides: 0)
+  expect set.any_sticks(["strong", "strong", none, none], besides: each(0, 1))
 }
