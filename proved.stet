@@ -1,7 +1,7 @@
 // The promises of generators and verdicts, stated through the calls that a user makes.
 
 import ./src/assembly { board_of }
-import ./src/board { keeps_its_design, keeps_tiles }
+import ./src/board { keeps_its_design, only_grew }
 import ./src/counter { shows_count }
 import ./src/design { has_type }
 import ./src/orders { grew_from, heads_for }
@@ -84,7 +84,7 @@ pub fn ending_comes_true(assembly: Assembly, by_hand: [tiles.Attachment], site: 
   :one_ending(ending) = assembly.verdict() else return true
   var grown = copy assembly
   for entry in by_hand {
-    invariant keeps_tiles(board_of(assembly), board_of(grown))
+    invariant only_grew(board_of(assembly), board_of(grown))
 
     grown.attach(entry.site, entry.tile)
   }

@@ -18,6 +18,7 @@ pub type Assembly { board: Board, open: Set<Site>, rng: random.Rng }
   claim every site: Site { @open.has(site) == @board.is_open(site) }
   // No tile ever moves, changes or leaves.
   claim every method { keeps_tiles(old @board, @board) }
+  claim every method { @board.boundary == (old @board).boundary }
 
 pub type AttachError = unknown_tile | outside_boundary | occupied | too_weak
 

@@ -34,6 +34,7 @@ pub type Board {
   }
   // No tile ever moves, changes or leaves.
   claim every method { keeps_tiles(old self, self) }
+  claim every method { @boundary == old @boundary }
 
 pub fn Board.new(design: Design) -> Board {
   claim succeeds == design.is_valid()
@@ -222,9 +223,12 @@ pub spec fn adds_one(before: Board, after: Board, site: Site) -> Bool {
     }
 }
 
+pub spec fn only_grew(before: Board, after: Board) -> Bool {
+  keeps_tiles(before, after) and after.boundary == before.boundary
+}
+
 pub spec fn keeps_tiles(before: Board, after: Board) -> Bool {
   identical(after.tile_set, before.tile_set)
-    and after.boundary == before.boundary
     and (every site, entry in before.placed { after.placed.get(site) == entry })
     and every site, entry in after.placed { entry.step > 0 or before.placed.has(site) }
 }

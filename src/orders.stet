@@ -3,7 +3,7 @@
 // A Board's own claims say that each of its tiles stuck when it attached. So "every order of
 // growth" is every Board that has the start's tiles and no other seed.
 
-import ./board { Board, adds_one, glue_at, glues_around, keeps_tiles }
+import ./board { Board, adds_one, glue_at, glues_around, only_grew }
 import ./grid { Side, Site }
 
 // Whether a board could have grown from the start's tiles, inside whatever boundary it has.
@@ -54,14 +54,14 @@ pub spec fn can_outgrow(start: Board, count: Int) -> Bool {
 
 // Whether a board is the start with more tiles after it.
 pub spec fn carries_on(start: Board, board: Board) -> Bool {
-  keeps_tiles(start, board)
+  only_grew(start, board)
     and board.placed.size - start.placed.size == board.steps - start.steps
     and board.steps >= start.steps
     and every site, entry in board.placed { start.placed.has(site) == (entry.step <= start.steps) }
 }
 
 pub proof fn carries_further(start: Board, before: Board, after: Board, site: Site) {
-  require carries_on(start, before), keeps_tiles(before, after), adds_one(before, after, site)
+  require carries_on(start, before), only_grew(before, after), adds_one(before, after, site)
   claim carries_on(start, after)
 }
 
