@@ -4,6 +4,7 @@
 pub module
 
 import ./src/assembly
+import ./src/board
 import ./src/counter as counters
 import ./src/design
 import ./src/grid
@@ -20,6 +21,7 @@ pub type DesignError = design.DesignError
 
 pub type Assembly = assembly.Assembly
 pub type AttachError = assembly.AttachError
+pub type TileLeftOutside = board.TileLeftOutside
 pub type Placement = assembly.Placement
 pub type Supporter = assembly.Supporter
 pub type Race = assembly.Race

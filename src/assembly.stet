@@ -3,7 +3,7 @@
 part cut_off, mismatches, picture, races, support, verdict
 
 import random
-import ./board { Board, adds_one, glue_at, glues_around, keeps_tiles }
+import ./board { Board, TileLeftOutside, adds_one, glue_at, glues_around, keeps_tiles }
 import ./design { Design, DesignError, TileType, has_type }
 import ./grid { Boundary, Side, Site, area_is_enough, is_across }
 import ./orders {
@@ -18,7 +18,7 @@ pub type Assembly { board: Board, open: Set<Site>, rng: random.Rng }
   claim every site: Site { @open.has(site) == @board.is_open(site) }
   // No tile ever moves, changes or leaves.
   claim every method { keeps_tiles(old @board, @board) }
-  claim every method { @board.boundary == (old @board).boundary }
+  claim every method except [move_boundary] { @board.boundary == (old @board).boundary }
 
 pub type AttachError = unknown_tile | outside_boundary | occupied | too_weak
 
@@ -192,6 +192,37 @@ pub fn Assembly.grow_by(edit self, count: Size) {
   for _ in 0..count {
     if @step() is none { return }
   }
+}
+
+// Returns the boundary that growth goes by now.
+pub fn Assembly.boundary(self) -> Boundary {
+  claim never panics
+  claim result == @board.boundary
+
+  @board.boundary
+}
+
+// Gives this assembly a new boundary, and attaches nothing. Tiles never leave, so it's refused
+// unless it has room for all that are in place. A refusal changes nothing.
+pub fn Assembly.move_boundary(edit self, boundary: Boundary) fails TileLeftOutside {
+  claim never panics
+  claim terminates
+  claim succeeds == every site, _ in (old @board).placed { boundary.contains(site) }
+  claim if succeeds { @boundary() == boundary }
+  claim if fails error {
+    @board.placed.has(error.site) and not boundary.contains(error.site)
+  }
+
+  claim if fails or boundary == (old self).boundary() { identical(self, old self) }
+  claim identical(@board.placed, (old @board).placed) and @board.steps == (old @board).steps
+
+  if boundary == @board.boundary { return }
+
+  // The tiles stay as they are, so a site can only open if the old boundary kept it out.
+  kept_out = sites_just_outside(@board)
+  @board.move_boundary(boundary)
+  @open.retain(site => boundary.contains(site))
+  @open.add_all(kept_out.filter(site => @board.accepts_any(site)))
 }
 
 fn Assembly.place(edit self, site: Site, tile: Size) {

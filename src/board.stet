@@ -34,7 +34,7 @@ pub type Board {
   }
   // No tile ever moves, changes or leaves.
   claim every method { keeps_tiles(old self, self) }
-  claim every method { @boundary == old @boundary }
+  claim every method except [move_boundary] { @boundary == old @boundary }
 
 pub fn Board.new(design: Design) -> Board {
   claim succeeds == design.is_valid()
@@ -132,6 +132,21 @@ pub fn Board.place(edit self, site: Site, tile: Size) {
 
   @steps += 1
   @placed[site] = Placed { tile, step: @steps }
+}
+
+// A new boundary would leave out the tile at this site.
+pub data TileLeftOutside { site: Site }
+
+pub TileLeftOutside is Shown {
+  fn text(self) -> Text { "the tile at {@site} would be outside the boundary" }
+}
+
+pub fn Board.move_boundary(edit self, boundary: Boundary) fails TileLeftOutside {
+  for site, _ in @placed {
+    if not boundary.contains(site) { fail TileLeftOutside { site } }
+  }
+
+  @boundary = boundary
 }
 
 // Whether a site is empty and inside the boundary, and the tile's matching glues reach the

@@ -1,6 +1,6 @@
 // What each refusal says, when a program prints it.
 
-import tiles { AttachError, CounterError, DesignError, EmptyRectangle, Site }
+import tiles { AttachError, CounterError, DesignError, EmptyRectangle, Site, TileLeftOutside }
 
 fn design_message(error: DesignError) -> Text { "{error}" }
 
@@ -33,4 +33,9 @@ test counter_message {
 test "an empty rectangle's message gives the least size" {
   error = EmptyRectangle {}
   expect "{error}" == "a rectangle's width and height have to be at least 1"
+}
+
+test "a refused move's message names the tile" {
+  error = TileLeftOutside { site: Site(1, -2) }
+  expect "{error}" == "the tile at (1, -2) would be outside the boundary"
 }
