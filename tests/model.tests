@@ -7,7 +7,7 @@ import tiles {
 }
 import ./designs { check_regrows }
 
-// The sites that the model looks at: the random designs' boundary, and a ring outside it.
+// The sites that the model looks at: the largest boundary that it's given, and a ring outside it.
 const sites: List<Site> = List.filled_by(36, i => Site(i % 6 - 1, i / 6 - 1))
 
 type Model {
@@ -15,7 +15,11 @@ type Model {
   grid: Map<Site, TileType> = Map(),
   placements: List<Placement> = [],
   races: List<Race> = [],
+  moves: List<Move> = [],
 }
+
+// What came of moving the boundary.
+type Move = refused | restarted_growth | finished_growth | other
 
 // One side of a tile, and the side of the tile that it touches.
 data Contact { side: Side, own: Text?, neighbor: Site, other: Text? }
@@ -43,12 +47,19 @@ fn Model.bonds(self, site: Site, tile: TileType) -> List<Supporter> {
   bonds.sorted_by(bond => Int(bond.side))
 }
 
+fn is_inside(site: Site, boundary: Boundary) -> Bool {
+  (low, high) = (boundary.south_west, boundary.north_east)
+  low.x <= site.x <= high.x and low.y <= site.y <= high.y
+}
+
 fn Model.qualifying(self, site: Site) -> List<Text> {
-  if @grid.has(site) or not (0 <= site.x < 4 and 0 <= site.y < 4) { return [] }
+  if @grid.has(site) or not is_inside(site, @design.boundary) { return [] }
   @design.tiles
     .filter(tile => @bonds(site, tile).sum(bond => bond.strength) >= @design.threshold)
     .map(tile => copy tile.name)
 }
+
+fn Model.open_sites(self) -> List<Site> { sites.filter(site => not @qualifying(site).is_empty()) }
 
 fn Model.put(edit self, site: Site, name: Str, step: Size) {
   tile =
@@ -128,15 +139,55 @@ fn has_same_items<T: Equal>(found: [T], expected: [T]) -> Bool {
   found.size == expected.size and expected.all(item => found.has(item))
 }
 
-// Grows a random design to its end, partly by hand, and checks each step against the model.
-fn grow_both(random_seed: Int) -> Model {
+// Each edge fits the tiles tightly, or leaves some room, or now and then cuts into them.
+fn random_boundary(filled: [Site], edit rng: random.Rng) -> Boundary {
+  (xs, ys) = (filled.map(site => site.x).sorted(), filled.map(site => site.y).sorted())
+  last = filled.size - 1
+  room = List.filled_by(4, _ => [-1, 0, 0, 0, 0, 1, 1, 3][rng.below(8)])
+  Boundary(
+    Site(max(xs[0] - room[0], 0), max(ys[0] - room[1], 0)),
+    Site(min(xs[last] + room[2], 3), min(ys[last] + room[3], 3)),
+  )
+}
+
+fn move_both(edit assembly: Assembly, edit model: Model, boundary: Boundary) {
+  if model.grid.all((site, _) => is_inside(site, boundary)) {
+    was_finished = assembly.is_finished()
+    assembly.move_boundary(boundary)
+    model.design.boundary = boundary
+    model.moves.push(match (was_finished, assembly.is_finished()) {
+      (true, false) => :restarted_growth
+      (false, true) => :finished_growth
+      else => :other
+    })
+  } else {
+    expect assembly.move_boundary(boundary) fails _
+    model.moves.push(:refused)
+  }
+
+  expect assembly.boundary() == model.design.boundary
+  expect has_same_items(assembly.open_sites(), model.open_sites())
+  expect assembly.placements() == model.placements and assembly.races() == model.races
+}
+
+// Grows a random design to its end, partly by hand, and checks each step against the model. If it's
+// staged, the boundary moves in and out between steps.
+fn grow_both(random_seed: Int, is_staged: Bool = false) -> Model {
   var rng = random.new(random_seed)
   design = random_design(edit rng)
   var assembly = Assembly(design, random_seed), model = Model { design }
   for site, name in design.seed { model.put(site, name, 0) }
 
   for step in 1..=sites.size {
-    open = sites.filter(site => not model.qualifying(site).is_empty())
+    if is_staged {
+      for _ in 0..rng.below(3) {
+        move_both(edit assembly, edit model, random_boundary(model.grid.keys(), edit rng))
+      }
+
+      if assembly.is_finished() { move_both(edit assembly, edit model, design.boundary) }
+    }
+
+    open = model.open_sites()
     expect has_same_items(assembly.open_sites(), open)
     expect sites.all(site => assembly.qualifying(site) == model.qualifying(site))
     expect assembly.is_finished() == open.is_empty()
@@ -183,4 +234,13 @@ test "the random designs reach the cases that matter" {
   for bonds in 1..=4 {
     expect models.any(model => model.placements.any(placed => placed.supporters.size == bonds))
   }
+}
+
+test "random designs grow as the model says while the boundary moves" (random_seed: Int) {
+  _ = grow_both(random_seed, is_staged: true)
+}
+
+test "the random moves reach the cases that matter" {
+  models = List.filled_by(500, random_seed => grow_both(random_seed, is_staged: true))
+  for wanted in Move.all { expect models.count(model => model.moves.has(wanted)) >= 20 }
 }

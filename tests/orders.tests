@@ -133,12 +133,31 @@ fn check_ending(design: Design, assembly: Assembly, ending: Ending, expected: St
 // come.
 type Case = plain_race | hidden_race | false_rival | cut_off | stops
 
-// Grows part of a random design, and checks its verdicts from there, with and without limits.
+// Grows part of a random design, and checks its verdicts from there.
 fn judge_both(random_seed: Int) -> Case {
   var rng = random.new(random_seed)
   design = random_design(edit rng)
   var assembly = Assembly(design, random_seed)
   assembly.grow_by(rng.below(2) * rng.below(6))
+  check_verdicts(design, assembly)
+}
+
+// The same, but that part grows without the rows above the seed. The boundary then moves out past
+// the design's own, and back in to it.
+fn judge_both_after_move(random_seed: Int) -> Case {
+  var rng = random.new(random_seed)
+  design = random_design(edit rng)
+  top = design.seed.map((site, _) => site.y).max() else panic("the seed is empty")
+  low_rows = Boundary(design.boundary.south_west, Site(design.boundary.north_east.x, top))
+  var assembly = Assembly(Design { ..design, boundary: low_rows }, random_seed)
+  assembly.grow_by(rng.below(6))
+  assembly.move_boundary(widened(design.boundary))
+  assembly.move_boundary(design.boundary)
+  check_verdicts(design, assembly)
+}
+
+// Checks the verdicts on an assembly that has the design's boundary, with and without limits.
+fn check_verdicts(design: Design, assembly: Assembly) -> Case {
   start = structure_of(assembly)
 
   if endings(design, start) is [only] {
@@ -176,4 +195,9 @@ test "random designs get the verdict that the model gives" (random_seed: Int) {
 test "the random designs reach every kind of verdict" {
   cases = List.filled_by(5000, random_seed => judge_both(random_seed))
   for wanted in Case.all { expect cases.count(found => found == wanted) >= 100 }
+}
+
+test "verdicts of every kind agree with the model after the boundary moves" {
+  cases = List.filled_by(1000, random_seed => judge_both_after_move(random_seed))
+  for wanted in Case.all { expect cases.count(found => found == wanted) >= 10 }
 }
