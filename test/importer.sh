@@ -1,7 +1,8 @@
 #!/bin/sh
 # Imports the package into a new program, as a user would, and grows and judges a million tiles of
-# each generated design. The program has to pass `stet prove` too, since the package's claims are
-# proved again in an importer whose own claims rest on them, and can fail there.
+# each generated design. It also grows a million in two stages. The program has to pass `stet prove`
+# too, since the package's claims are proved again in an importer whose own claims rest on them, and
+# can fail there.
 set -eu
 
 package=$PWD
@@ -46,6 +47,26 @@ fn judge(design: Design, decoys: List<TileType>) {
   }
 }
 
+fn set_free(edit assembly: Assembly) {
+  claim succeeds
+
+  (least, most) = (Int.min_value(), Int.max_value())
+  assembly.move_boundary(Boundary(Site(least, least), Site(most, most)))
+}
+
+fn grow_in_halves() {
+  half = Boundary(Site(0, 0), Site(999, 499))
+  var assembly = Assembly(Design { ..tiles.rectangle(1000, 1000), boundary: half })
+  assembly.grow()
+  set_free(edit assembly)
+  for site in assembly.open_sites() {
+    Console.print("{site} is open to {assembly.qualifying(site).join(", ")}")
+  }
+
+  assembly.grow()
+  Console.print("{assembly.tile_count()} tiles in two stages")
+}
+
 fn main() {
   rectangle = grow(tiles.rectangle(1000, 1000))
   Console.print("{rectangle.trace_support(Site(999, 999)).size} in the far corner's trace")
@@ -57,6 +78,7 @@ fn main() {
 
   judge(tiles.rectangle(1000, 1000), [TileType { name: "decoy", north: "fill", east: "fill" }])
   judge(design, [TileType { name: "decoy", east: "copy", west: "copy" }])
+  grow_in_halves()
 }
 END
 
@@ -74,4 +96,6 @@ one ending of 1000000, 0 cut off
 one ending of 1000000, 0 cut off
 one ending of 1048576, 0 cut off
 one ending of 1048576, 0 cut off
+(0, 500) is open to left 500
+1000000 tiles in two stages
 END

@@ -143,3 +143,18 @@ test "a boundary in a far corner of the grid can open out to all of it" {
   assembly.move_boundary(Boundary(corner, corner))
   expect assembly.is_finished()
 }
+
+// If a move listed the types at each site, this would run far past a test's limit on steps or time.
+test "a move takes no longer when many types qualify at the sites that it opens" {
+  length = 50_000
+  var design = tiles.rectangle(length, 1)
+  design.strengths["fill"] = 2
+  for i in 0..100_000 {
+    design.tiles.push(TileType { name: "rival {i}", south: "fill" })
+  }
+
+  var assembly = Assembly(design)
+  assembly.grow()
+  assembly.move_boundary(everywhere)
+  expect assembly.open_sites().size == length - 1
+}
