@@ -1,11 +1,11 @@
-// The promises of generators and verdicts, stated through the calls that a user makes.
+// The promises of generators, verdicts and moves, stated through the calls that a user makes.
 
 import ./src/assembly { board_of }
-import ./src/board { keeps_its_design, only_grew }
+import ./src/board { Board, keeps_its_design, only_grew }
 import ./src/counter { shows_count }
 import ./src/design { has_type }
 import ./src/orders { grew_from, heads_for }
-import ./src/plan { builds, is_clean }
+import ./src/plan { agree, always_agrees, builds, is_clean }
 import ./src/recipe { is_after, replays_from, takes }
 import ./tiles { Assembly, Boundary, Design, Side, Site }
 
@@ -124,4 +124,94 @@ pub fn recipe_replays(assembly: Assembly, limit: tiles.Limit?) -> Bool {
   by_hand.tile_at(contest.site) is none
     and contest.contenders.all(name => qualifying.has(name))
     and qualifying.all(name => contest.contenders.has(name))
+}
+
+pub fn move_keeps_history(assembly: Assembly, boundary: Boundary, site: Site) -> Bool {
+  claim result
+
+  var moved = copy assembly
+  moved.move_boundary(boundary) catch _ {}
+  moved.placements() == assembly.placements()
+    and moved.supporters(site) == assembly.supporters(site)
+    and moved.races() == assembly.races()
+    and moved.mismatches() == assembly.mismatches()
+}
+
+// Some steps of growth, and then a move of the boundary, which may be refused.
+pub data Stage { steps: Size, boundary: Boundary }
+
+fn grow_in_stages(design: Design, stages: [Stage], random_seed: Int) -> Assembly {
+  claim succeeds == design.is_valid()
+  claim if succeeds { board_of(result).has_grown_from(design) }
+
+  var grown = Assembly(design, random_seed)
+  for stage in stages {
+    invariant board_of(grown).has_grown_from(design)
+
+    spec before = board_of(grown)
+    grown.grow_by(stage.steps)
+    grown.move_boundary(stage.boundary) catch _ {}
+    proof keeps_its_design(design, before, board_of(grown))
+  }
+
+  grown
+}
+
+// Whether a design ends with the same tile at a site in stages as in one go, once it's given room.
+fn ends_alike(
+  design: Design,
+  stages: [Stage],
+  room: Boundary,
+  random_seeds: (Int, Int),
+  site: Site,
+) -> Bool {
+  proved require design.is_valid(), always_agrees(design)
+  proved require every board: Board {
+    if board.has_grown_from(design) { builds(board, design.boundary) }
+  }
+
+  proved require room.contains(design.boundary.south_west),
+    room.contains(design.boundary.north_east)
+  claim succeeds and result
+
+  var staged = grow_in_stages(design, stages, random_seeds.0)
+  spec before = board_of(staged)
+  prove builds(before, design.boundary)
+  staged.move_boundary(room)
+  staged.grow()
+  proof keeps_its_design(design, before, board_of(staged))
+  whole = grow_with_room(design, design.boundary, random_seeds.1)
+  prove builds(board_of(staged), design.boundary) and builds(board_of(whole), design.boundary)
+  prove agree(board_of(staged), board_of(whole))
+  staged.tile_at(site) == whole.tile_at(site)
+}
+
+pub fn rectangle_grows_in_stages(
+  width: Int,
+  height: Int,
+  stages: [Stage],
+  room: Boundary,
+  random_seeds: (Int, Int),
+  site: Site,
+) -> Bool {
+  require width >= 1, height >= 1
+  require room.contains(Site(0, 0)), room.contains(Site(width - 1, height - 1))
+  claim succeeds and result
+
+  ends_alike(tiles.rectangle(width, height), stages, room, random_seeds, site)
+}
+
+pub fn counter_grows_in_stages(
+  bits: Int,
+  start: Int,
+  stages: [Stage],
+  room: Boundary,
+  random_seeds: (Int, Int),
+  site: Site,
+) -> Bool {
+  require 1 <= bits <= 63, 0 <= start <= last_number(bits)
+  require room.contains(Site(0, 0)), room.contains(Site(bits - 1, last_number(bits) - start))
+  claim succeeds and result
+
+  ends_alike(tiles.counter(bits, start), stages, room, random_seeds, site)
 }

@@ -10,8 +10,8 @@ import ./board { Board }
 import ./design { Design, TileType }
 import ./grid { Boundary, Side, Site }
 import ./plan {
-  Slot, builds, earlier_slot, edges_match, growth_follows, is_forced, needs_all, offered,
-  offered_total,
+  Slot, agree, always_agrees, builds, earlier_slot, edges_match, growth_follows, is_forced,
+  needs_all, offered, offered_total,
 }
 import ./tile_set { TileSet }
 
@@ -69,6 +69,8 @@ pub fn design(bits: Int, start: Int) -> Design {
   } by {
     grows_as_planned(result, bits, start, board)
   }
+
+  claim if succeeds { always_agrees(result) } by { runs_agree(result, bits, start) }
 
   if not (1 <= bits <= max_bits) { fail CounterError.bits_out_of_range }
   last = Int.max_value() >> (max_bits - bits)

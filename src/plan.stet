@@ -5,7 +5,7 @@
 // those neighbors, and so growth follows the plan.
 
 import ./board { Board, glue_at }
-import ./design { TileType }
+import ./design { Design, TileType }
 import ./grid { Boundary, Side, Site }
 import ./tile_set { TileSet }
 
@@ -223,6 +223,21 @@ pub spec fn builds(board: Board, shape: Boundary) -> Bool {
     } else {
       true
     }
+}
+
+// Whether any two boards that grow from a design have the same type wherever they both have a tile.
+pub spec fn always_agrees(design: Design) -> Bool {
+  every one: Board {
+    every other: Board {
+      if one.has_grown_from(design) and other.has_grown_from(design) { agree(one, other) }
+    }
+  }
+}
+
+pub spec fn agree(one: Board, other: Board) -> Bool {
+  every site, entry in one.placed {
+    if other.placed.get(site) is some(there) { there.tile == entry.tile }
+  }
 }
 
 // Whether no other type qualified as a site was filled, and its tile matches each that it touches.

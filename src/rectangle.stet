@@ -5,7 +5,9 @@ part proofs/rectangle
 import ./board { Board }
 import ./design { Design, TileType }
 import ./grid { Boundary, Side, Site }
-import ./plan { Slot, builds, edges_match, growth_follows, is_forced, needs_all, offered }
+import ./plan {
+  Slot, agree, always_agrees, builds, edges_match, growth_follows, is_forced, needs_all, offered,
+}
 import ./tile_set { TileSet }
 
 pub data EmptyRectangle {}
@@ -30,6 +32,8 @@ pub fn design(width: Int, height: Int) -> Design {
   } by {
     grows_as_planned(result, width, height, board)
   }
+
+  claim if succeeds { always_agrees(result) } by { runs_agree(result, width, height) }
 
   if width < 1 or height < 1 { fail EmptyRectangle {} }
 

@@ -94,6 +94,27 @@ test "the same boundary doesn't change the random order" (random_seed: Int) {
   expect moved.tile_count() == 25 and moved.placements() == plain.placements()
 }
 
+type Small = Int where 0 <= it <= 15
+
+test "a generated design ends the same in stages as in one go" (
+  stages: List<(Small, Small, Small)>,
+  random_seed: Int,
+) {
+  design = each(tiles.counter(4, start: 3), tiles.rectangle(7, 9))
+  seed = design.seed.key_at(0)
+  var staged = Assembly(design, random_seed), whole = Assembly(design)
+  for (reach, top, steps) in stages {
+    _ = try_move(edit staged, Boundary(Site(seed.x - reach, 0), Site(seed.x + reach, top)))
+    staged.grow_by(steps)
+  }
+
+  staged.move_boundary(everywhere)
+  staged.grow()
+  whole.grow()
+  expect staged.tile_count() == whole.tile_count()
+  expect whole.placements().all(placed => staged.tile_at(placed.site) == placed.tile)
+}
+
 fn grown_in_rings(random_seed: Int) -> List<Site> {
   var assembly = Assembly(flood(Site(0, 0), around(0)), random_seed)
   for reach in 1..=3 {
@@ -123,14 +144,15 @@ test "no edge moves past a tile, and a refusal changes nothing" (random_seed: In
     (Boundary(Site(9, 9), Site(-9, -9)), Site(0, 0)),
   )
 
-  expect refusal(edit assembly, boundary) == TileLeftOutside { site: first_outside }
+  expect try_move(edit assembly, boundary) == TileLeftOutside { site: first_outside }
   expect assembly.boundary() == around(2)
   assembly.grow()
   plain.grow()
   expect assembly.placements() == plain.placements()
 }
 
-fn refusal(edit assembly: Assembly, boundary: Boundary) -> TileLeftOutside? {
+// Returns the refusal, if there is one.
+fn try_move(edit assembly: Assembly, boundary: Boundary) -> TileLeftOutside? {
   assembly.move_boundary(boundary) catch error { return error }
   none
 }

@@ -294,6 +294,7 @@ proof fn later_row_is_settled(set: TileSet, bits: Int, start: Int, site: Site) {
 
 proof fn grows_as_planned(design: Design, bits: Int, start: Int, board: Board) {
   require is_counter_design(design, bits, start), board.has_grown_from(design)
+  claim every site, entry in board.placed { slot_at(site, bits, start)?.tile == entry.tile }
   claim builds(board, design.boundary) and shows_count(board, bits, start)
 
   set = board.tile_set
@@ -315,6 +316,20 @@ proof fn grows_as_planned(design: Design, bits: Int, start: Int, board: Board) {
   growth_follows(board, at => slot_at(at, bits, start), Site(bits - 1, 0), design.boundary)
   prove every site, _ in board.placed { is_as_counted(set, bits, start, site) } by {
     plan_counts(set, bits, start, site)
+  }
+}
+
+proof fn runs_agree(design: Design, bits: Int, start: Int) {
+  require is_counter_design(design, bits, start)
+  claim always_agrees(design)
+
+  prove every one: Board {
+    every other: Board {
+      if one.has_grown_from(design) and other.has_grown_from(design) { agree(one, other) }
+    }
+  } by {
+    grows_as_planned(design, bits, start, one)
+    grows_as_planned(design, bits, start, other)
   }
 }
 

@@ -97,6 +97,7 @@ proof fn site_is_sound(set: TileSet, width: Int, height: Int, site: Site) {
 
 proof fn grows_as_planned(design: Design, width: Int, height: Int, board: Board) {
   require is_rectangle_design(design, width, height), board.has_grown_from(design)
+  claim every site, entry in board.placed { slot_at(site, width, height)?.tile == entry.tile }
   claim builds(board, design.boundary)
 
   prove every site: Site {
@@ -108,6 +109,20 @@ proof fn grows_as_planned(design: Design, width: Int, height: Int, board: Board)
   }
 
   growth_follows(board, at => slot_at(at, width, height), Site(0, 0), design.boundary)
+}
+
+proof fn runs_agree(design: Design, width: Int, height: Int) {
+  require is_rectangle_design(design, width, height)
+  claim always_agrees(design)
+
+  prove every one: Board {
+    every other: Board {
+      if one.has_grown_from(design) and other.has_grown_from(design) { agree(one, other) }
+    }
+  } by {
+    grows_as_planned(design, width, height, one)
+    grows_as_planned(design, width, height, other)
+  }
 }
 
 proof fn is_accepted(design: Design, width: Int, height: Int) {
