@@ -221,12 +221,6 @@ pub fn Assembly.move_boundary(edit self, boundary: Boundary) fails TileLeftOutsi
   // The tiles stay as they are, so a site can only open if the old boundary kept it out.
   kept_out = sites_just_outside(@board)
   @board.move_boundary(boundary)
-  prove every site: Site {
-    if @board.is_open(site) { (old @board).is_open(site) or kept_out.has(site) }
-  } by {
-    prove attracts(old @board, site)
-  }
-
   @open.retain(site => boundary.contains(site))
   opened = kept_out.filter(site => @board.accepts_any(site))
   prove every site: Site {

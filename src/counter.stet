@@ -70,7 +70,10 @@ pub fn design(bits: Int, start: Int) -> Design {
     grows_as_planned(result, bits, start, board)
   }
 
-  claim if succeeds { always_agrees(result) } by { runs_agree(result, bits, start) }
+  claim if succeeds { always_agrees(result) } by {
+    // Every run follows the same plan, whatever boundaries it has had.
+    runs_agree(result, bits, start)
+  }
 
   if not (1 <= bits <= max_bits) { fail CounterError.bits_out_of_range }
   last = Int.max_value() >> (max_bits - bits)

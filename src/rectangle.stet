@@ -33,7 +33,10 @@ pub fn design(width: Int, height: Int) -> Design {
     grows_as_planned(result, width, height, board)
   }
 
-  claim if succeeds { always_agrees(result) } by { runs_agree(result, width, height) }
+  claim if succeeds { always_agrees(result) } by {
+    // Every run follows the same plan, whatever boundaries it has had.
+    runs_agree(result, width, height)
+  }
 
   if width < 1 or height < 1 { fail EmptyRectangle {} }
 
