@@ -111,6 +111,46 @@ now stub and hand qualify
 
 A counter or a rectangle of a million tiles takes 1 to 3 seconds, also with its types renamed or with others that never attach. **The slower designs** are those where, at many sites, a rival type would fit against a later neighbor, and that neighbor rests on the site only by a long way round. Each such site costs as much as the tiles on its way round, so at worst the time goes by the square of the number of tiles. A path that doubles back, and offers a rival a hold all along its way out, takes 0.1 seconds for the 2,500 tiles that a 50 by 50 boundary holds, 2 seconds for 10,000, and minutes for 100,000.
 
+## Growing in stages
+`move_boundary` gives an assembly a new boundary, at any moment. Here a counter is held to two rows, and then goes on.
+
+```stet
+import lab/tiles { Assembly, Boundary, Site }
+
+fn main() {
+  design = tiles.counter(3, start: 4)
+  var assembly = Assembly(design)
+  assembly.move_boundary(Boundary(Site(0, 0), Site(2, 1)))
+  assembly.grow()
+  Console.print("held back:\n{assembly.draw(assembly.boundary())}")
+
+  assembly.move_boundary(design.boundary)
+  Console.print("with room:\n{assembly.draw(assembly.boundary())}")
+  assembly.grow()
+  Console.print("grown on:\n{assembly.draw(assembly.boundary())}")
+}
+```
+```text
+held back:
+101
+100
+with room:
+...
+.+.
+101
+100
+grown on:
+111
+110
+101
+100
+```
+A move attaches nothing and isn't a step, so the steps, supporters and races so far stay as they are. From then on, growth, open sites, pictures and verdicts go by the new boundary. Only that one assembly changes, and it can be a verdict's `ending.assembly`. Giving it the boundary that it already has changes nothing, not even its random order.
+
+**An edge can move inward only as far as the tiles in place,** since no tile ever leaves or lies outside the boundary. A move past one fails with `TileLeftOutside`, which has that tile's `site`, and changes nothing.
+
+A move's time and memory go at most by the tiles in place, whatever either boundary's size. With a million tiles it takes about 10 ms for a square, and half a second for a line that touches the old boundary all along.
+
 ## An assembly's calls
 | Call | What it does |
 |-|-|
@@ -118,6 +158,7 @@ A counter or a rectangle of a million tiles takes 1 to 3 seconds, also with its 
 | `grow()` | Grows until it's finished. A design that never stops fills its boundary. |
 | `grow_by(count)`, `step()` | Attaches up to that many tiles, or one. `count` is a `Size`, from 0 to 2^56. `step` returns the site, or none when finished. |
 | `attach(site, name)` | Attaches the tile that you choose, or fails with an `AttachError`. |
+| `boundary()`, `move_boundary(boundary)` | Returns the boundary as it is now, or gives it a new one. A move may fail with `TileLeftOutside`. |
 | `is_finished()` | Says whether no site inside the boundary accepts any tile. |
 | `open_sites()`, `qualifying(site)` | Where a tile could attach now, and which types could. |
 | `placements()` | Every tile with its supporters, in the order they attached. |
@@ -136,7 +177,7 @@ Time and memory go by the number of tiles and types, and not by the boundary's s
 ## What's proved
 **Designs.** A design is accepted exactly when it has none of the faults that NOTES.md lists, and a refusal names a fault that it really has.
 
-**Growth.** These hold for every design that's accepted, in every order of growth.
+**Growth.** These hold for every design that's accepted, in every order of growth, and however the boundary has moved.
 - An assembly starts as exactly its seed. Every other tile's matching glues reached the threshold when it attached.
 - No tile moves, changes or leaves, and none is outside the boundary.
 - The open sites are exactly the empty sites inside the boundary that accept some tile. `is_finished` is true exactly when there are none. `grow` always ends, and leaves none.
@@ -158,10 +199,16 @@ Time and memory go by the number of tiles and types, and not by the boundary's s
 - "Undecided" needs a limit, and an order that adds more tiles than that. "One ending" never adds more than the limit.
 - A verdict always comes. It only reads the assembly, so the compiler ensures that asking changes nothing.
 
+**Moves.** These hold for every assembly and every new boundary.
+- A move succeeds exactly when the new boundary has room for every tile in place, and `boundary` then returns it. No other call changes the boundary.
+- A refusal names a tile that would be outside, and changes nothing. Nor does a move to the same boundary, even in the random order.
+- A move attaches nothing and isn't a step. `placements`, `supporters`, `races` and `mismatches` read just as they did.
+
 **Generators.** These hold for every size and start, in every order of growth, and inside any boundary.
 - `rectangle` and `counter` refuse just the arguments that are out of range, with the right error, and their designs are accepted.
 - No tile attaches outside the intended shape, and there's no race or mismatch. If the boundary has room for the shape, finished growth has filled all of it.
 - Each tile in a counter's row y is labeled with its bit of start + y.
+- After any stages of growth and moves, a boundary that has room for the shape is accepted. Growth then ends with the same type at every site as growth in one go.
 
 **Panics.** Neither generator panics, and nor does any of an assembly's calls. But a `count` that doesn't fit in a `Size`, such as -1, panics in your program before `grow_by` starts. So does a negative `limit`, before `verdict` does.
 
@@ -171,14 +218,14 @@ Time and memory go by the number of tiles and types, and not by the boundary's s
 - The checks on indexes and sums stay in the built program, though they're proved never to fail. Stet goes by those checks in another program, so it won't release one that has `must not panic` or `must terminate` and calls `grow`. `must only panic explicitly` works.
 
 ## What's only tested
-- **Chance.** Over 6,000 random seeds, a step picks evenly among up to 12 sites and 9 types, whatever the strength of the bond. A random seed repeats its order.
-- **Speed.** Designs of up to 160,000 types grow within a test's limits, though their types share glues. Verdicts come within them too, with many idle types, many rivals that can't come, or a long recipe.
+- **Chance.** Over 6,000 random seeds, a step picks evenly among up to 12 sites and 9 types, whatever the strength of the bond. A random seed repeats its order, also with the same moves.
+- **Speed.** Designs of up to 160,000 types grow within a test's limits, though their types share glues. Verdicts come within them too, with many idle types, many rivals that can't come, or a long recipe. So does a move that opens 50,000 sites to 100,000 types each.
 - **Pictures,** including the labels of a rectangle's tiles.
 - **Growing a trace again** from its own tiles alone.
-- **Details:** the order of the seed's tiles in `placements`, the number of types in a generated design, and the wording of errors.
+- **Details:** the order of the seed's tiles in `placements`, the number of types in a generated design, which tile a refused move names, and the wording of errors.
 
 The tests also check the proved rules in another way, in case a claim says the wrong thing.
-- Random designs are compared at each step with a plain model, which shares no code with the package.
-- Verdicts on 5,000 small random designs are compared with another model, which tries every order.
+- Random designs are compared at each step with a plain model, which shares no code with the package. That's also done while the boundary moves in and out.
+- Verdicts on 5,000 small random designs are compared with another model, which tries every order. So are 1,000 after a move.
 - Counters are grown in full from every start up to 6 bits, and for a few rows at any width, across a carry into each place. Rectangles are grown at random sizes up to 40 by 40, and with arms of up to 70,000 tiles.
-- test/importer.sh imports the package into a new program, and grows and judges a million tiles of each.
+- test/importer.sh imports the package into a new program, and grows and judges a million tiles of each. It also grows a million in two stages.
