@@ -191,31 +191,31 @@ Time and memory go by the number of tiles and types, and not by the boundary's s
 - `trace_support` always ends, and gives exactly a tile, its supporters, theirs and so on. They're in the order they attached, so each comes after all of its supporters.
 - Every mismatched edge is reported, with the right neighbor and glues, and no other edge is.
 
-**Verdicts.** These hold for every assembly, at any moment, with any limit or none.
-- "One ending" means that every order of growth from there ends in just that structure. Its assembly is finished, and carries on from the one that was asked.
-- The cut-off sites are exactly those outside the boundary that would accept a tile. Each comes once, in the order of rows, with exactly its types in the design's order. With none, it's also the only ending in every larger boundary.
+**Verdicts.** These hold for every assembly, at any moment, with any limit or none. A verdict takes the tiles in place as given, even if they won races.
+- "One ending" means that every order of growth from there ends in just that structure, as long as the boundary stays where it is. Its assembly is finished, and carries on from the one that was asked.
+- The cut-off sites are exactly those outside the boundary that would accept a tile in that ending. Each comes once, in the order of rows, with exactly its types in the design's order. If there are none, that ending is also the only one in every larger boundary.
 - With "several endings", each entry of the recipe attaches in its turn. The site is then empty, and the contenders are exactly the types that qualify there: at least two, in the design's order.
-- If any one entry is left out, a later one is refused or fewer than two types qualify.
-- "Undecided" needs a limit, and an order that adds more tiles than that. "One ending" never adds more than the limit.
+- If any one entry of the recipe is left out, a later one is refused or fewer than two types qualify.
+- A verdict is "undecided" only if you gave a limit, and some order adds more tiles than that. "One ending" never adds more than the limit.
 - A verdict always comes. It only reads the assembly, so the compiler ensures that asking changes nothing.
 
 **Moves.** These hold for every assembly and every new boundary.
 - A move succeeds exactly when the new boundary has room for every tile in place, and `boundary` then returns it. No other call changes the boundary.
-- A refusal names a tile that would be outside, and changes nothing. Nor does a move to the same boundary, even in the random order.
+- A refusal names a tile that would be outside, and changes nothing. A move to the same boundary changes nothing either, not even later random growth.
 - A move attaches nothing and isn't a step. `placements`, `supporters`, `races` and `mismatches` read just as they did.
 
-**Generators.** These hold for every size and start, in every order of growth, and inside any boundary.
+**Generators.** These hold for every size and start, in every order of growth, and inside any boundary that holds the seed. A rectangle's seed is at (0, 0), and a counter's is at (bits - 1, 0).
 - `rectangle` and `counter` refuse just the arguments that are out of range, with the right error, and their designs are accepted.
 - No tile attaches outside the intended shape, and there's no race or mismatch. If the boundary has room for the shape, finished growth has filled all of it.
 - Each tile in a counter's row y is labeled with its bit of start + y.
 - After any stages of growth and moves, a boundary that has room for the shape is accepted. Growth then ends with the same type at every site as growth in one go.
 
-**Panics.** Neither generator panics, and nor does any of an assembly's calls. But a `count` that doesn't fit in a `Size`, such as -1, panics in your program before `grow_by` starts. So does a negative `limit`, before `verdict` does.
+**Panics.** Neither generator panics, and nor does any of an assembly's calls. But your program panics if it gives `grow_by` a `count` outside 0 to 2^56, such as -1 or `Int.max_value()`, or gives `verdict` a negative `limit`.
 
 ### Where the proofs stop
 - They say nothing of time or memory. A rectangle, a view or endless growth that's too large for the machine still runs out of it.
 - They assume the claims of Stet's standard library and of `random`.
-- The checks on indexes and sums stay in the built program, though they're proved never to fail. Stet goes by those checks in another program, so it won't release one that has `must not panic` or `must terminate` and calls `grow`. `must only panic explicitly` works.
+- They don't satisfy every `must` line in your own program. With `must not panic`, Stet won't release a program that grows an assembly, moves its boundary or asks for a verdict. With `must terminate`, it won't release one that calls `grow`, `verdict` or `trace_support`. `must only panic explicitly` works.
 
 ## What's only tested
 - **Chance.** Over 6,000 random seeds, a step picks evenly among up to 12 sites and 9 types, whatever the strength of the bond. A random seed repeats its order, also with the same moves.
