@@ -26,6 +26,14 @@ test "running out of steps isn't finishing" {
   expect assembly.tile_count() == 4 and assembly.is_finished()
 }
 
+test "the largest count grows as many tiles as it takes, and 0 grows none" {
+  var assembly = Assembly(tiles.counter(3))
+  assembly.grow_by(0)
+  expect assembly.tile_count() == 1 and not assembly.is_finished()
+  assembly.grow_by(Int.max_value())
+  expect assembly.tile_count() == 24 and assembly.is_finished()
+}
+
 fn first_sites(random_seed: Int) -> List<Site?> {
   everywhere =
     Boundary(Site(Int.min_value(), Int.min_value()), Site(Int.max_value(), Int.max_value()))
