@@ -126,6 +126,15 @@ pub fn recipe_replays(assembly: Assembly, limit: tiles.Limit?) -> Bool {
     and qualifying.all(name => contest.contenders.has(name))
 }
 
+// A call's own claims cover only what its parameters' types let in, so this one starts from an Int.
+pub fn takes_any_count(edit assembly: Assembly, count: Int) {
+  claim never panics
+
+  if count < 0 { return }
+  _ = assembly.verdict(limit: count)
+  assembly.grow_by(count)
+}
+
 pub fn move_keeps_history(assembly: Assembly, boundary: Boundary, site: Site) -> Bool {
   claim result
 
