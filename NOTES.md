@@ -29,7 +29,7 @@
 - Sizes have no fixed limit.
 - A refused move of the boundary names the first tile that it would leave outside, in the order of `placements`. None of its edges move. A boundary whose corners are the wrong way round has no sites, so it's always refused.
 - Moving the boundary away and back again may change the later random order.
-- A verdict's limit is any Int from 0 up. A negative one is the caller's mistake, and panics.
+- A count to grow by, like a verdict's limit, is any Int from 0 up. A negative one is the caller's mistake, and panics.
 - A verdict follows the assembly's own random order up to the limit. If the tiles that it grew show a contest, it says "several endings" even though growth isn't finished. So which contest it names, and whether a limit is enough to find one, may depend on the random seed.
 - A recipe has no entry to spare, but a shorter one may exist.
 - Copies of an assembly share its tile types, so that a verdict's cost doesn't go by their number. Stet therefore doesn't let a `const` hold an assembly, though one can hold a design.

@@ -156,7 +156,7 @@ A move's time and memory go at most by the tiles in place, whatever either bound
 |-|-|
 | `Assembly(design, random_seed = 0)` | Lays down the seed, or fails with a `DesignError`. Growth takes a random order, which `random_seed` repeats if the seed's tiles are listed in the same order. |
 | `grow()` | Grows until it's finished. A design that never stops fills its boundary. |
-| `grow_by(count)`, `step()` | Attaches up to that many tiles, or one. `count` is a `Size`, from 0 to 2^56. `step` returns the site, or none when finished. |
+| `grow_by(count)`, `step()` | Attaches up to that many tiles, or one. `count` is any Int from 0 up. `step` returns the site, or none when finished. |
 | `attach(site, name)` | Attaches the tile that you choose, or fails with an `AttachError`. |
 | `boundary()`, `move_boundary(boundary)` | Returns the boundary as it is now, or gives it a new one. A move may fail with `TileLeftOutside`. |
 | `is_finished()` | Says whether no site inside the boundary accepts any tile. |
@@ -210,7 +210,7 @@ Time and memory go by the number of tiles and types, and not by the boundary's s
 - Each tile in a counter's row y is labeled with its bit of start + y.
 - After any stages of growth and moves, a boundary that has room for the shape is accepted. Growth then ends with the same type at every site as growth in one go.
 
-**Panics.** Neither generator panics, and nor does any of an assembly's calls. But your program panics if it gives `grow_by` a `count` outside 0 to 2^56, such as -1 or `Int.max_value()`, or gives `verdict` a negative `limit`.
+**Panics.** Neither generator panics, and nor does any of an assembly's calls. But your program panics if it gives `grow_by` a negative `count`, or `verdict` a negative `limit`.
 
 ### Where the proofs stop
 - They say nothing of time or memory. A rectangle, a view or endless growth that's too large for the machine still runs out of it.

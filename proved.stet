@@ -7,7 +7,7 @@ import ./src/design { has_type }
 import ./src/orders { grew_from, heads_for }
 import ./src/plan { agree, always_agrees, builds, is_clean }
 import ./src/recipe { is_after, replays_from, takes }
-import ./tiles { Assembly, Boundary, Design, Side, Site }
+import ./tiles { Assembly, Boundary, Design, Limit, Side, Site }
 
 // Grows a design to its end, inside any boundary that has room for its seed.
 fn grow_with_room(design: Design, room: Boundary, random_seed: Int) -> Assembly {
@@ -147,7 +147,7 @@ pub fn move_keeps_history(assembly: Assembly, boundary: Boundary, site: Site) ->
 }
 
 // Some steps of growth, and then a move of the boundary, which may be refused.
-pub data Stage { steps: Size, boundary: Boundary }
+pub data Stage { steps: Limit, boundary: Boundary }
 
 fn grow_in_stages(design: Design, stages: [Stage], random_seed: Int) -> Assembly {
   claim succeeds == design.is_valid()

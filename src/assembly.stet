@@ -184,7 +184,7 @@ pub fn Assembly.grow(edit self) {
 }
 
 // Attaches this many tiles, or fewer if growth finishes first.
-pub fn Assembly.grow_by(edit self, count: Size) {
+pub fn Assembly.grow_by(edit self, count: Limit) {
   claim never panics
   claim @tile_count() <= (old self).tile_count() + count
   claim @tile_count() == (old self).tile_count() + count or @is_finished()
