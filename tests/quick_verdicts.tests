@@ -1,8 +1,9 @@
 // If a verdict did needless work for each tile or each type, these tests would run far past a
 // test's limit on steps or time. test/importer.sh has the designs of a million tiles.
 
-import tiles { Assembly, Boundary, Design, Site, TileType }
+import tiles { Assembly, Boundary, CutOff, Design, Site, TileType }
 import ./designs { contest_of, ending_of }
+import ./patterns { bonded_hooks, hooks }
 
 // Paths that each go east and come back along the next row, where the next path starts. The way
 // back offers a rival a hold on each site of the way out, but always too late.
@@ -65,4 +66,20 @@ test "a long recipe is cut down quickly" {
 test "a verdict with a small limit is cheap, however many types there are" {
   assembly = Assembly(tiles.rectangle(50_000, 50_000))
   for _ in 0..10_000 { expect assembly.verdict(limit: 3) is :undecided }
+}
+
+fn cut(x: Int, y: Int, tile: Str) -> CutOff { CutOff { site: Site(x, y), qualifying: [tile] } }
+
+test "hooks are judged quickly, though a row touches them" {
+  ending = ending_of(Assembly(hooks(40_000)))
+  expect ending.assembly.tile_count() == 120_000
+  expect ending.cut_off
+    == [cut(-1, 0, "W"), cut(40_000, 0, "W"), cut(-1, 1, "B"), cut(40_000, 1, "A")]
+}
+
+test "hooks are judged quickly, though they're bonded to a row" {
+  ending = ending_of(Assembly(bonded_hooks(40_000)))
+  expect ending.assembly.tile_count() == 120_000
+  expect ending.cut_off
+    == [cut(-1, 0, "B"), cut(40_000, 0, "A"), cut(-1, 2, "W"), cut(40_000, 2, "W")]
 }
