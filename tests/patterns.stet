@@ -40,3 +40,37 @@ pub fn bonded_hooks(width: Int) -> Design {
     boundary: Boundary(Site(0, 0), Site(width - 1, 2)),
   }
 }
+
+// One of the eight ways to turn and mirror a design.
+pub type Pose = Int where 0 <= it < 8
+
+// Turns and mirrors a design, renames its types, and lists them in reverse.
+pub fn disguised(design: Design, pose: Pose) -> Design {
+  one = posed(design.boundary.south_west, pose)
+  other = posed(design.boundary.north_east, pose)
+  Design {
+    ..design,
+    tiles: design.tiles.reversed().map(tile => disguised_type(tile, pose)),
+    seed: Map.of_pairs(design.seed.map((site, name) => (posed(site, pose), "my {name}"))),
+    boundary: Boundary(
+      Site(min(one.x, other.x), min(one.y, other.y)),
+      Site(max(one.x, other.x), max(one.y, other.y)),
+    ),
+  }
+}
+
+fn posed(site: Site, pose: Pose) -> Site {
+  var moved = if pose < 4 { site } else { Site(-site.x, site.y) }
+  for _ in 0..pose % 4 { moved = Site(moved.y, -moved.x) }
+  moved
+}
+
+fn disguised_type(tile: TileType, pose: Pose) -> TileType {
+  var moved = TileType { ..tile, name: "my {tile.name}" }
+  if pose >= 4 { swap(edit moved.east, edit moved.west) }
+  for _ in 0..pose % 4 {
+    moved = TileType { ..moved, north: moved.west, east: moved.north, south: moved.east, west: moved.south }
+  }
+
+  moved
+}
