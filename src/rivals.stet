@@ -23,6 +23,9 @@ type Bonds = [Int; 4]
 // What's known of the tiles that grew after the one that's being searched.
 type Later { threshold: Int, bonds: Map<Site, Bonds> = Map() }
 
+// A search's reach is about how many tiles it may gather. This one covers all within two steps.
+const least_reach = 16
+
 // Looks for a detour from the start, among the tiles that the board has added to it.
 //
 // It goes from the last tile to the first, so that it knows which neighbors wait for each. In most
@@ -67,6 +70,9 @@ pub fn find_detour(start: Board, board: Board) -> Detour? {
 }
 
 // Returns later tiles that can attach while a site is empty, if they let a rival stick there.
+//
+// It takes the tiles beyond its reach to be there, which can only help a rival. So it starts near,
+// and looks further only while a rival still sticks.
 fn Later.way_round(self, start: Board, board: Board, site: Site) -> List<Site>? {
   proved require @describes(start, board), not @bonds.has(site)
   proved require board.placed.has(site), not start.placed.has(site)
@@ -76,17 +82,27 @@ fn Later.way_round(self, start: Board, board: Board, site: Site) -> List<Site>? 
     is_safe(start, board, site)
   }
 
-  var missing = @gather(site)
-  spec gathered = missing
-  regrown = @regrow(edit missing)
-  facing = board.facing_among(site, neighbor => not missing.has(neighbor))
-  if board.tile_set.any_sticks(facing, besides: board.placed[site].tile) {
-    proof gets_round(self, start, board, site, gathered, regrown, missing)
-    return regrown
-  }
+  var reach = least_reach
+  loop {
+    decreases Int.max_value() - reach
 
-  proof is_safe_without(self, start, board, site, other => missing.has(other))
-  none
+    var missing = @gather(site, reach)
+    spec gathered = missing
+    has_all = missing.size < reach
+    regrown = @regrow(edit missing)
+    facing = board.facing_among(site, neighbor => not missing.has(neighbor))
+    if not board.tile_set.any_sticks(facing, besides: board.placed[site].tile) {
+      proof is_safe_without(self, start, board, site, other => missing.has(other))
+      return none
+    }
+
+    if has_all {
+      proof gets_round(self, start, board, site, gathered, regrown, missing)
+      return regrown
+    }
+
+    reach *= 8
+  }
 }
 
 // Says whether a later tile is known to be too weak while some of its neighbors are missing.
@@ -111,33 +127,41 @@ fn Later.waits_for(self, site: Site, awaited: Site) -> Bool {
 }
 
 // Returns a site, its later neighbors, and the later tiles that could help those to attach while
-// it's empty. No other tile can change what faces it.
-fn Later.gather(self, site: Site) -> Set<Site> {
-  claim @is_gathered(site, result)
+// it's empty. No other tile can change what faces it. It takes the nearest first, and stops once it
+// has `reach` of them.
+fn Later.gather(self, site: Site, reach: Int) -> Set<Site> {
+  claim result.has(site) and every other in result { other == site or @bonds.has(other) }
+  claim result.size >= reach or @is_gathered(site, result)
 
-  // Nothing can help a neighbor that waits for the site, so the search needn't go past one.
-  var found = Set.of(site.neighbors().filter(neighbor => @waits_for(neighbor, site)))
-  found.add(site)
-
-  var pending = site.neighbors()
-  while pending.pop() is some(next) {
-    invariant found.has(site) and every other in found { other == site or @bonds.has(other) }
+  var found = Set.of([site] + site.neighbors().filter(neighbor => @bonds.has(neighbor)))
+  var done = 1
+  while done < found.size < reach {
+    invariant found.position(site) == 0
+    invariant every other in found { other == site or @bonds.has(other) }
     invariant every other, _ in @bonds {
-      if site.touches(other) { found.has(other) or pending.has(other) }
+      if site.touches(other) { found.has(other) }
     }
 
     invariant every other in found {
       every helper, _ in @bonds {
-        if other != site and not @needs(other, site) and @is_helper(helper, other) {
-          found.has(helper) or pending.has(helper)
+        if found.position(other) is some(at)
+            and 0 < at < done
+            and not @needs(other, site)
+            and @is_helper(helper, other) {
+          found.has(helper)
         }
       }
     }
 
-    decreases (@bonds.size + 1 - found.size, pending.size)
+    decreases reach - done
 
-    if @bonds.has(next) and found.add(next) { pending += @helpers(next) }
-    proof pigeonhole(found.keys(), other => other, @bonds.keys() + [site])
+    // Nothing can help a neighbor that waits for the site, so the search needn't go past one.
+    next = found.key_at(done)
+    if not @waits_for(next, site) {
+      found.extend(@helpers(next).filter(helper => @bonds.has(helper)))
+    }
+
+    done += 1
   }
 
   found

@@ -69,7 +69,13 @@ fn disguised_type(tile: TileType, pose: Pose) -> TileType {
   var moved = TileType { ..tile, name: "my {tile.name}" }
   if pose >= 4 { swap(edit moved.east, edit moved.west) }
   for _ in 0..pose % 4 {
-    moved = TileType { ..moved, north: moved.west, east: moved.north, south: moved.east, west: moved.south }
+    moved = TileType {
+      ..moved,
+      north: moved.west,
+      east: moved.north,
+      south: moved.east,
+      west: moved.south,
+    }
   }
 
   moved
