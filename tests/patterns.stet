@@ -41,6 +41,51 @@ pub fn bonded_hooks(width: Int) -> Design {
   }
 }
 
+// Pascal's triangle mod 2, which grows from a seed all along the south and west.
+pub fn sierpinski(width: Int, height: Int) -> Design {
+  var types: List<TileType> = [TileType { name: "edge", north: "1", east: "1" }]
+  for (a, b) in [(0, 0), (0, 1), (1, 0), (1, 1)] {
+    types.push(TileType { name: "{a}{b}", south: "{a}", west: "{b}", north: "{a ^ b}", east: "{a ^ b}" })
+  }
+
+  edges = List.filled_by(width, x => Site(x, 0)) + List.filled_by(height, y => Site(0, y))
+  Design {
+    tiles: types,
+    strengths: Map.of_pairs([("0", 1), ("1", 1)]),
+    threshold: 2,
+    seed: Map.of(edges, site => (site, "edge")),
+    boundary: Boundary(Site(0, 0), Site(width - 1, height - 1)),
+  }
+}
+
+pub fn rectangle_with_decoy(width: Int, height: Int) -> Design {
+  var design = tiles.rectangle(width, height)
+  design.tiles.push(TileType { name: "decoy", north: "fill", east: "fill" })
+  design
+}
+
+// Adds a seed tile just east of the far corner, with this glue toward it.
+pub fn with_post(take design: Design, take glue: Text?) -> Design {
+  post = Site(design.boundary.north_east.x + 1, design.boundary.north_east.y)
+  design.tiles.push(TileType { name: "post", west: glue })
+  design.seed[post] = "post"
+  design.boundary.north_east = post
+  design
+}
+
+// A rival waits at the west end of the top row, which has to grow back from the post to meet it.
+pub fn baited_rectangle(size: Int, post_glue: Text?) -> Design {
+  var design = with_post(rectangle_with_decoy(size, size), post_glue)
+  design.strengths["lure"] = 1
+  design.tiles += [
+    TileType { name: "bait", east: "lure" },
+    TileType { name: "rival", west: "lure", east: "fill" },
+  ]
+  design.seed[Site(-1, size - 1)] = "bait"
+  design.boundary.south_west = Site(-1, 0)
+  design
+}
+
 // One of the eight ways to turn and mirror a design.
 pub type Pose = Int where 0 <= it < 8
 

@@ -2,8 +2,10 @@
 // test's limit on steps or time. test/importer.sh has the designs of a million tiles.
 
 import tiles { Assembly, Boundary, CutOff, Design, Site, TileType }
-import ./designs { contest_of, ending_of }
-import ./patterns { bonded_hooks, hooks }
+import ./designs { contest_of, ending_of, replayed }
+import ./patterns {
+  baited_rectangle, bonded_hooks, hooks, rectangle_with_decoy, sierpinski, with_post,
+}
 
 // Paths that each go east and come back along the next row, where the next path starts. The way
 // back offers a rival a hold on each site of the way out, but always too late.
@@ -82,4 +84,27 @@ test "hooks are judged quickly, though they're bonded to a row" {
   expect ending.assembly.tile_count() == 120_000
   expect ending.cut_off
     == [cut(-1, 0, "B"), cut(40_000, 0, "A"), cut(-1, 2, "W"), cut(40_000, 2, "W")]
+}
+
+test "a post at a Sierpinski pattern's far corner doesn't slow its verdict" {
+  ending = ending_of(Assembly(with_post(sierpinski(200, 200), "0")))
+  expect ending.assembly.tile_count() == 40_001 and ending.cut_off == []
+}
+
+test "a post at a rectangle's far corner doesn't slow its verdict" {
+  ending = ending_of(Assembly(with_post(rectangle_with_decoy(200, 200), "fill")))
+  expect ending.assembly.tile_count() == 40_001 and ending.cut_off == []
+}
+
+test "a race is found quickly, though only the longest way round leads to it" {
+  assembly = Assembly(baited_rectangle(200, post_glue: "fill"), random_seed: each(0..4))
+  contest = contest_of(assembly)
+  expect contest.site == Site(0, 199) and contest.contenders == ["left 199", "rival"]
+  expect contest.recipe.size == 39_998
+  expect replayed(assembly, contest.recipe).qualifying(contest.site) == contest.contenders
+}
+
+test "with a bare post, there's no way round to that race" {
+  ending = ending_of(Assembly(baited_rectangle(200, post_glue: none)))
+  expect ending.assembly.tile_count() == 40_002
 }
