@@ -4,7 +4,7 @@
 import random
 import tiles { Assembly, Boundary, Design, Site, TileType }
 import ./designs { ending_of }
-import ./patterns { Pose, disguised }
+import ./patterns { Pose, disguised, rectangle_with_decoy, sierpinski }
 
 fn check_one_ending(design: Design, pose: Pose, edit rng: random.Rng) {
   var assembly = Assembly(disguised(design, pose), random_seed: rng.below(1 << 32))
@@ -67,4 +67,33 @@ test "a short way round is quick, whatever grows beside it" {
   pose = each(0..8)
   var rng = random.new(pose)
   check_one_ending(hooks_among_rows(width: 40_000, rng: edit rng), pose, edit rng)
+}
+
+// A solid field, from a square to a thin strip, with a post anywhere on its east side. One row can
+// grow back from the post, and the last column can grow both ways from that row.
+fn field_with_post(tile_count: Int, edit rng: random.Rng) -> Design {
+  short = [5, 50, tile_count.isqrt()][rng.below(3)]
+  width = [short, tile_count / short][rng.below(2)]
+  height = tile_count / width
+  var design = if rng.below(2) == 0 {
+    sierpinski(width, height)
+  } else {
+    rectangle_with_decoy(width, height)
+  }
+
+  var field = Assembly(design)
+  field.grow()
+  y = [height - 1, 1 + rng.below(height - 1)][rng.below(2)]
+  touched = design.tiles.first_where(tile => field.tile_at(Site(width - 1, y)) == tile.name)
+  post = TileType { name: "post", west: touched?.east }
+  design.tiles.push(post)
+  design.seed[Site(width, y)] = "post"
+  design.boundary.north_east.x = width
+  design
+}
+
+test "a bond to spare doesn't slow the verdict on a solid field" {
+  draw = each(0..16)
+  var rng = random.new(draw)
+  check_one_ending(field_with_post(tile_count: 100_000, rng: edit rng), draw % 8, edit rng)
 }
