@@ -16,12 +16,22 @@ import ./orders {
 // Attaching the board's tiles at these sites, in this order, leaves `site` empty and contested.
 pub data Detour { site: Site, order: List<Site> }
 
-// For each side of a tile, a strength that its bond there can't exceed as it attaches, in any
-// order. That's 0 toward a neighbor that's known to wait for it.
-type Bonds = [Int; 4]
+// What's known of how a tile attaches, in any order. Each array has an item for each side.
+data Hold {
+  // A strength that the bond can't exceed. It's 0 toward a neighbor that's known to wait for it.
+  bonds: [Int; 4],
+  // Whether a search found that it waits for that neighbor, though its bonds may not show it.
+  awaits: [Bool; 4] = [false; 4],
+}
 
 // What's known of the tiles that grew after the one that's being searched.
-type Later { threshold: Int, bonds: Map<Site, Bonds> = Map() }
+type Later { threshold: Int, holds: Map<Site, Hold> = Map() }
+
+// What came of taking away a site and some later tiles, and growing those again without it.
+data Search {
+  regrown: List<Site>,  // In order.
+  missing: Set<Site>,   // The site, and the tiles that therefore wait for it.
+}
 
 // A search's reach is about how many tiles it may gather. This one covers all within two steps.
 const least_reach = 16
@@ -43,77 +53,114 @@ pub fn find_detour(start: Board, board: Board) -> Detour? {
   for at in reverse start.placed.size..board.placed.size {
     invariant later.describes(start, board)
     invariant every site: Site {
-      later.bonds.has(site) == (board.placed.position(site) is some(place) and place >= at)
+      later.holds.has(site) == (board.placed.position(site) is some(place) and place >= at)
     }
 
-    invariant every site, _ in later.bonds { is_safe(start, board, site) }
+    invariant every site, _ in later.holds { is_safe(start, board, site) }
 
     site = board.placed.key_at(at)
     tile = board.placed.value_at(at).tile
     facing = board.facing_among(site, neighbor => not later.waits_for(neighbor, site))
+    var waiting = Set<Site>()
     if board.tile_set.any_sticks(facing, besides: tile) {
-      if later.way_round(start, board, site) is some(regrown) {
+      search = later.settle(start, board, site)
+      if search.lets_rival_stick(board, site) {
         earlier = board.placed.keys()[start.placed.size..at]
-        proof joins_up(later, start, board, at, regrown, earlier + regrown)
-        return Detour { site, order: earlier + regrown }
+        proof joins_up(later, start, board, at, search.regrown, earlier + search.regrown)
+        return Detour { site, order: earlier + search.regrown }
       }
+
+      proof is_safe_without(later, start, board, site, other => search.missing.has(other))
+      waiting = search.missing
     } else {
       proof is_safe_at_once(later, start, board, site)
     }
 
-    spec before = later
-    later.bonds[site] = board.tile_set.bonds(tile, facing)
-    proof still_describes(before, later, start, board, site)
+    hold = Hold { bonds: board.tile_set.bonds(tile, facing) }
+    proof starts_true(later, start, board, site, hold)
+    later.add(start, board, site, hold, waiting)
   }
 
   none
 }
 
-// Returns later tiles that can attach while a site is empty, if they let a rival stick there.
+// Searches until it's clear whether a rival can come while a site is empty.
 //
-// It takes the tiles beyond its reach to be there, which can only help a rival. So it starts near,
-// and looks further only while a rival still sticks.
-fn Later.way_round(self, start: Board, board: Board, site: Site) -> List<Site>? {
-  proved require @describes(start, board), not @bonds.has(site)
-  proved require board.placed.has(site), not start.placed.has(site)
-  claim if result is some(order) {
-    @is_way_round(board, site, order)
-  } else {
-    is_safe(start, board, site)
-  }
+// A search takes the tiles beyond its reach to be there, which can only help a rival. So this
+// starts near, and looks further only while a rival still sticks.
+fn Later.settle(self, start: Board, board: Board, site: Site) -> Search {
+  proved require @describes(start, board), not @holds.has(site), board.placed.has(site)
+  claim @are_stuck(site, result.missing)
+  claim if has_rival(board, site, result.missing) { @is_way_round(board, site, result.regrown) }
 
   var reach = least_reach
   loop {
     decreases Int.max_value() - reach
 
-    var missing = @gather(site, reach)
-    spec gathered = missing
-    has_all = missing.size < reach
-    regrown = @regrow(edit missing)
-    facing = board.facing_among(site, neighbor => not missing.has(neighbor))
-    if not board.tile_set.any_sticks(facing, besides: board.placed[site].tile) {
-      proof is_safe_without(self, start, board, site, other => missing.has(other))
-      return none
-    }
-
+    near = @gather(site, reach)
+    spec gathered = near
+    has_all = near.size < reach
+    search = @regrow(near)
+    if not search.lets_rival_stick(board, site) { return search }
     if has_all {
-      proof gets_round(self, start, board, site, gathered, regrown, missing)
-      return regrown
+      proof gets_round(self, start, board, site, gathered, search.regrown, search.missing)
+      return search
     }
 
     reach *= 8
   }
 }
 
-// Says whether a later tile is known to be too weak while some of its neighbors are missing.
+fn Search.lets_rival_stick(self, board: Board, site: Site) -> Bool {
+  proved require board.placed.has(site)
+  claim result == has_rival(board, site, @missing)
+
+  facing = board.facing_among(site, neighbor => not @missing.has(neighbor))
+  board.tile_set.any_sticks(facing, besides: board.placed[site].tile)
+}
+
+// Adds a tile, and remembers which of its neighbors are among those that wait for it.
+fn Later.add(
+  edit self,
+  start: Board,
+  board: Board,
+  site: Site,
+  take hold: Hold,
+  waiting: Set<Site>,
+) {
+  proved require @describes(start, board), is_true(start, board, site, hold)
+  proved require @are_stuck(site, waiting)
+  claim @describes(start, board)
+  claim every other: Site {
+    @holds.has(other) == (other == site or (old @holds).has(other))
+  }
+
+  proof all_wait(self, start, board, site, other => waiting.has(other))
+  for side in Side.all {
+    invariant @describes(start, board) and is_true(start, board, site, hold)
+    invariant every other: Site { @holds.has(other) == (old @holds).has(other) }
+
+    if site.neighbor(side) is some(neighbor) and waiting.has(neighbor) {
+      hold.bonds[Int(side)] = 0
+      @holds[neighbor].awaits[Int(side.opposite())] = true
+    }
+  }
+
+  @holds[site] = hold
+}
+
+// Says whether a later tile is known not to attach while some of its neighbors are missing.
 fn Later.falls_short(self, site: Site, is_missing: pure fn(Site) -> Bool) -> Bool {
   claim result == @is_weak(site, is_missing)
 
-  bonds = @bonds.get(site) else return false
+  hold = @holds.get(site) else return false
   var strength = i128(0)  // Four strengths may not fit in an Int.
   for side in Side.all {
-    if site.neighbor(side) is some(neighbor) and not is_missing(neighbor) {
-      strength += bonds[Int(side)]
+    neighbor = site.neighbor(side) else continue
+    if not is_missing(neighbor) {
+      strength += hold.bonds[Int(side)]
+    } else if hold.awaits[Int(side)] {
+      return true
     }
   }
 
@@ -130,20 +177,20 @@ fn Later.waits_for(self, site: Site, awaited: Site) -> Bool {
 // it's empty. No other tile can change what faces it. It takes the nearest first, and stops once it
 // has `reach` of them.
 fn Later.gather(self, site: Site, reach: Int) -> Set<Site> {
-  claim result.has(site) and every other in result { other == site or @bonds.has(other) }
+  claim result.has(site) and every other in result { other == site or @holds.has(other) }
   claim result.size >= reach or @is_gathered(site, result)
 
-  var found = Set.of([site] + site.neighbors().filter(neighbor => @bonds.has(neighbor)))
+  var found = Set.of([site] + site.neighbors().filter(neighbor => @holds.has(neighbor)))
   var done = 1
   while done < found.size < reach {
     invariant found.position(site) == 0
-    invariant every other in found { other == site or @bonds.has(other) }
-    invariant every other, _ in @bonds {
+    invariant every other in found { other == site or @holds.has(other) }
+    invariant every other, _ in @holds {
       if site.touches(other) { found.has(other) }
     }
 
     invariant every other in found {
-      every helper, _ in @bonds {
+      every helper, _ in @holds {
         if found.position(other) is some(at)
             and 0 < at < done
             and not @needs(other, site)
@@ -158,7 +205,7 @@ fn Later.gather(self, site: Site, reach: Int) -> Set<Site> {
     // Nothing can help a neighbor that waits for the site, so the search needn't go past one.
     next = found.key_at(done)
     if not @waits_for(next, site) {
-      found.extend(@helpers(next).filter(helper => @bonds.has(helper)))
+      found.extend(@helpers(next).filter(helper => @holds.has(helper)))
     }
 
     done += 1
@@ -171,28 +218,28 @@ fn Later.gather(self, site: Site, reach: Int) -> Set<Site> {
 fn Later.helpers(self, site: Site) -> List<Site> {
   claim every other: Site { result.has(other) == @is_helper(other, site) }
 
-  bonds = @bonds[site]
+  bonds = @holds[site].bonds
   Side.all.filter_map(side => if bonds[Int(side)] > 0 { site.neighbor(side) } else { none })
 }
 
-// Puts back each later tile that's missing and can attach, and returns their sites in that order.
-fn Later.regrow(self, edit missing: Set<Site>) -> List<Site> {
-  claim @is_regrown(old missing, result, missing)
-  claim every site in missing {
-    if @bonds.has(site) { @is_weak(site, other => missing.has(other)) }
+// Takes these tiles away, and puts back each later one that can attach.
+fn Later.regrow(self, take missing: Set<Site>) -> Search {
+  claim @is_regrown(old missing, result.regrown, result.missing)
+  claim every site in result.missing {
+    if @holds.has(site) { @is_weak(site, other => result.missing.has(other)) }
   }
 
   var order = List<Site>(), pending = missing.keys()
   while pending.pop() is some(next) {
     invariant @is_regrown(old missing, order, missing)
     invariant every site in missing {
-      if @bonds.has(site) and not pending.has(site) { @is_weak(site, other => missing.has(other)) }
+      if @holds.has(site) and not pending.has(site) { @is_weak(site, other => missing.has(other)) }
     }
 
     decreases (missing.size, pending.size)
 
     if missing.has(next)
-        and @bonds.has(next)
+        and @holds.has(next)
         and not @falls_short(next, other => missing.has(other)) {
       missing.swap_remove(next)
       order.push(next)
@@ -200,7 +247,7 @@ fn Later.regrow(self, edit missing: Set<Site>) -> List<Site> {
     }
   }
 
-  order
+  Search { regrown: order, missing }
 }
 
 // Whether each of a detour's tiles sticks in its turn, and then several types stick at its site.

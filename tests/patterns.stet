@@ -45,7 +45,13 @@ pub fn bonded_hooks(width: Int) -> Design {
 pub fn sierpinski(width: Int, height: Int) -> Design {
   var types: List<TileType> = [TileType { name: "edge", north: "1", east: "1" }]
   for (a, b) in [(0, 0), (0, 1), (1, 0), (1, 1)] {
-    types.push(TileType { name: "{a}{b}", south: "{a}", west: "{b}", north: "{a ^ b}", east: "{a ^ b}" })
+    types.push(TileType {
+      name: "{a}{b}",
+      south: "{a}",
+      west: "{b}",
+      north: "{a ^ b}",
+      east: "{a ^ b}",
+    })
   }
 
   edges = List.filled_by(width, x => Site(x, 0)) + List.filled_by(height, y => Site(0, y))

@@ -39,6 +39,10 @@ test "2,500 tiles are judged quickly, though each rival is ruled out only by a l
   expect ending_of(Assembly(hairpins(length: 1250, count: 1))).assembly.tile_count() == 2500
 }
 
+test "a way round is searched only as far as the one that was found for the next site" {
+  expect ending_of(Assembly(hairpins(length: 50_000, count: 1))).assembly.tile_count() == 100_000
+}
+
 test "ruling out a rival costs just the way round to it, and not all that grew later" {
   expect ending_of(Assembly(hairpins(length: 5, count: 10_000))).assembly.tile_count() == 100_000
 }

@@ -4,20 +4,20 @@ part of rivals
 
 spec fn Later.is_helper(self, helper: Site, site: Site) -> Bool {
   opaque
-  @bonds.get(site) is some(bonds)
-    and any side: Side { bonds[Int(side)] > 0 and site.neighbor(side) == helper }
+  @holds.get(site) is some(hold)
+    and any side: Side { hold.bonds[Int(side)] > 0 and site.neighbor(side) == helper }
 }
 
 // Whether a set has a site, its later neighbors, and the later helpers of each tile in it that
 // doesn't need the site.
 spec fn Later.is_gathered(self, site: Site, found: Set<Site>) -> Bool {
   found.has(site)
-    and (every other in found { other == site or @bonds.has(other) })
-    and (every other, _ in @bonds {
+    and (every other in found { other == site or @holds.has(other) })
+    and (every other, _ in @holds {
       if site.touches(other) { found.has(other) }
     })
     and every other in found {
-      every helper, _ in @bonds {
+      every helper, _ in @holds {
         if other != site and not @needs(other, site) and @is_helper(helper, other) {
           found.has(helper)
         }
@@ -31,7 +31,7 @@ spec fn Later.is_regrown(self, before: Set<Site>, order: [Site], missing: Set<Si
     missing.has(site) == (before.has(site) and not order.has(site))
   })
     and order.all_distinct(site => site)
-    and (every site in order { before.has(site) and @bonds.has(site) })
+    and (every site in order { before.has(site) and @holds.has(site) })
     and every at, site in order {
       not @is_weak(site, other => before.has(other) and not order[..at].has(other))
     }
@@ -41,7 +41,7 @@ spec fn Later.is_regrown(self, before: Set<Site>, order: [Site], missing: Set<Si
 spec fn Later.is_way_round(self, board: Board, site: Site, order: [Site]) -> Bool {
   opaque
   order.all_distinct(other => other)
-    and (every other in order { @bonds.has(other) })
+    and (every other in order { @holds.has(other) })
     and (every at, other in order {
       sticks(
         board,
@@ -57,7 +57,13 @@ spec fn Later.is_way_round(self, board: Board, site: Site, order: [Site]) -> Boo
 }
 
 spec fn Later.is_earlier(self, other: Site, site: Site) -> Bool {
-  other != site and not @bonds.has(other)
+  other != site and not @holds.has(other)
+}
+
+spec fn has_rival(board: Board, site: Site, missing: Set<Site>) -> Bool {
+  any rival: Size {
+    rival != tile_of(board, site) and sticks(board, rival, site, there => not missing.has(there))
+  }
 }
 
 // Regrowing takes the later tiles that weren't gathered to be there, but none of them helps.
@@ -70,12 +76,9 @@ proof fn gets_round(
   order: [Site],
   missing: Set<Site>,
 ) {
-  require later.describes(start, board), not later.bonds.has(site)
+  require later.describes(start, board), not later.holds.has(site)
   require later.is_gathered(site, gathered), later.is_regrown(gathered, order, missing)
-  require any rival: Size {
-    rival != tile_of(board, site) and sticks(board, rival, site, there => not missing.has(there))
-  }
-
+  require has_rival(board, site, missing)
   claim later.is_way_round(board, site, order)
 
   prove every at, other in order {
@@ -92,7 +95,7 @@ proof fn gets_round(
       kept(
         other,
         side,
-        later.bonds[other][Int(side)],
+        later.holds[other].bonds[Int(side)],
         there => gathered.has(there) and not order[..at].has(there),
       )
         <= bond_among(
@@ -103,7 +106,7 @@ proof fn gets_round(
           there => later.is_earlier(there, site) or order[..at].has(there),
         )
     } by {
-      if other.neighbor(side) is some(helper) and later.bonds[other][Int(side)] > 0 {
+      if other.neighbor(side) is some(helper) and later.holds[other].bonds[Int(side)] > 0 {
         prove later.is_helper(helper, other)
       }
     }
@@ -143,7 +146,7 @@ proof fn joins_up(
 ) {
   require carries_on(start, board), start.placed.size <= at < board.placed.size
   require every site: Site {
-    later.bonds.has(site) == (board.placed.position(site) is some(place) and place > at)
+    later.holds.has(site) == (board.placed.position(site) is some(place) and place > at)
   }
 
   require order == board.placed.keys()[start.placed.size..at] + regrown

@@ -3,12 +3,20 @@
 part of rivals
 
 spec fn Later.is_weak(self, site: Site, is_missing: fn(Site) -> Bool) -> Bool {
-  @bonds.get(site) is some(bonds)
-    and kept(site, :north, bonds[0], is_missing)
-        + kept(site, :east, bonds[1], is_missing)
-        + kept(site, :south, bonds[2], is_missing)
-        + kept(site, :west, bonds[3], is_missing)
-      < @threshold
+  hold = @holds.get(site) else return false
+  strength = kept(site, :north, hold.bonds[0], is_missing)
+    + kept(site, :east, hold.bonds[1], is_missing)
+    + kept(site, :south, hold.bonds[2], is_missing)
+    + kept(site, :west, hold.bonds[3], is_missing)
+  strength < @threshold
+    or (hold.awaits[0] and lacks(site, :north, is_missing))
+    or (hold.awaits[1] and lacks(site, :east, is_missing))
+    or (hold.awaits[2] and lacks(site, :south, is_missing))
+    or (hold.awaits[3] and lacks(site, :west, is_missing))
+}
+
+spec fn lacks(site: Site, side: Side, is_missing: fn(Site) -> Bool) -> Bool {
+  site.neighbor(side) is some(neighbor) and is_missing(neighbor)
 }
 
 spec fn kept(site: Site, side: Side, bond: Int, is_missing: fn(Site) -> Bool) -> Int {
@@ -19,62 +27,107 @@ spec fn Later.needs(self, site: Site, awaited: Site) -> Bool {
   @is_weak(site, neighbor => neighbor == awaited)
 }
 
-// Whether each bond is the board's own, or is 0 toward a neighbor that needs the tile.
-spec fn Later.describes(self, start: Board, board: Board) -> Bool {
-  opaque
-  @threshold == board.tile_set.threshold and every site, bonds in @bonds {
-    board.placed.has(site)
-      and not start.placed.has(site)
-      and @is_bound(board, site, :north, bonds[0])
-      and @is_bound(board, site, :east, bonds[1])
-      and @is_bound(board, site, :south, bonds[2])
-      and @is_bound(board, site, :west, bonds[3])
+// Whether each of some tiles, apart from an empty site, is too weak without the others.
+spec fn Later.are_stuck(self, site: Site, missing: Set<Site>) -> Bool {
+  every other in missing {
+    other == site or @is_weak(other, there => missing.has(there))
   }
 }
 
-spec fn Later.is_bound(self, board: Board, site: Site, side: Side, bond: Int) -> Bool {
+// Whether a tile comes after another, in every order that has kept to the board's tiles.
+spec fn waits(start: Board, board: Board, site: Site, awaited: Site) -> Bool {
   opaque
-  bond == bond_at(board, tile_of(board, site), site, side)
-    or (bond == 0 and site.neighbor(side) is some(neighbor) and @needs(neighbor, site))
+  every other: Board {
+    if other.placed.get(site) is some(entry) and follows(start, board, other, entry.step) {
+      had(other, awaited, entry.step - 1)
+    }
+  }
 }
 
-// By induction on the step: a neighbor that needs this tile didn't come before it, so the tile made
-// only the bonds that are on record.
+spec fn Later.describes(self, start: Board, board: Board) -> Bool {
+  opaque
+  @threshold == board.tile_set.threshold
+    and every site, hold in @holds { is_true(start, board, site, hold) }
+}
+
+spec fn is_true(start: Board, board: Board, site: Site, hold: Hold) -> Bool {
+  opaque
+  board.placed.has(site)
+    and not start.placed.has(site)
+    and is_true_toward(start, board, site, :north, hold.bonds[0], hold.awaits[0])
+    and is_true_toward(start, board, site, :east, hold.bonds[1], hold.awaits[1])
+    and is_true_toward(start, board, site, :south, hold.bonds[2], hold.awaits[2])
+    and is_true_toward(start, board, site, :west, hold.bonds[3], hold.awaits[3])
+}
+
+// Whether a bond is the board's own, or is 0 toward a neighbor that waits for the tile, and whether
+// the tile really waits if it's said to.
+spec fn is_true_toward(
+  start: Board,
+  board: Board,
+  site: Site,
+  side: Side,
+  bond: Int,
+  awaits: Bool,
+) -> Bool {
+  real = bond_at(board, tile_of(board, site), site, side)
+  neighbor = site.neighbor(side) else return bond == real
+  (bond == real or (bond == 0 and waits(start, board, neighbor, site)))
+    and (not awaits or waits(start, board, site, neighbor))
+}
+
+// A neighbor that waits for this tile didn't come before it, so the tile made only the bonds that
+// are on record. And those that it waits for were there.
 proof fn was_held(later: Later, start: Board, board: Board, other: Board, step: Int, site: Site) {
   require later.describes(start, board), follows(start, board, other, step), had(other, site, step)
-  decreases other.placed[site].step
   claim not later.is_weak(site, absent => not had(other, absent, other.placed[site].step - 1))
 
   before = other.placed[site].step - 1
-  if later.bonds.get(site) is some(bonds) {
+  if later.holds.get(site) is some(hold) {
+    prove is_true(start, board, site, hold)
     prove every side: Side {
-      if site.neighbor(side) is some(neighbor) and had(other, neighbor, before) {
-        bonds[Int(side)] == bond_at(board, tile_of(board, site), site, side)
+      if site.neighbor(side) is some(neighbor) {
+        if had(other, neighbor, before) {
+          hold.bonds[Int(side)] == bond_at(board, tile_of(board, site), site, side)
+        } else {
+          not hold.awaits[Int(side)]
+        }
       }
     } by {
-      if site.neighbor(side) is some(earlier) {
-        was_held(later, start, board, other, step, earlier)
-        bonds_are_real(later, start, board, earlier)
-        prove not later.needs(earlier, site)
+      if site.neighbor(side) is some(next) {
+        came_after(start, board, other, step, site, next)
+        came_after(start, board, other, step, next, site)
       }
-
-      prove later.is_bound(board, site, side, bonds[Int(side)])
     }
 
     stuck(start, board, other, site)
   }
 }
 
+proof fn came_after(
+  start: Board,
+  board: Board,
+  other: Board,
+  step: Int,
+  site: Site,
+  awaited: Site,
+) {
+  require follows(start, board, other, step)
+  claim if had(other, site, step) and waits(start, board, site, awaited) {
+    had(other, awaited, other.placed[site].step - 1)
+  }
+}
+
 proof fn bonds_are_real(later: Later, start: Board, board: Board, site: Site) {
   require later.describes(start, board)
   claim later.threshold == board.tile_set.threshold
-  claim if later.bonds.get(site) is some(bonds) {
+  claim if later.holds.get(site) is some(hold) {
     board.placed.has(site)
       and not start.placed.has(site)
-      and 0 <= bonds[0] <= bond_at(board, tile_of(board, site), site, :north)
-      and 0 <= bonds[1] <= bond_at(board, tile_of(board, site), site, :east)
-      and 0 <= bonds[2] <= bond_at(board, tile_of(board, site), site, :south)
-      and 0 <= bonds[3] <= bond_at(board, tile_of(board, site), site, :west)
+      and 0 <= hold.bonds[0] <= bond_at(board, tile_of(board, site), site, :north)
+      and 0 <= hold.bonds[1] <= bond_at(board, tile_of(board, site), site, :east)
+      and 0 <= hold.bonds[2] <= bond_at(board, tile_of(board, site), site, :south)
+      and 0 <= hold.bonds[3] <= bond_at(board, tile_of(board, site), site, :west)
   }
 }
 
@@ -172,33 +225,64 @@ proof fn is_safe_at_once(later: Later, start: Board, board: Board, site: Site) {
   is_safe_without(later, start, board, site, other => other == site or later.needs(other, site))
 }
 
-// A neighbor that needed a tile still does when another tile's bonds are recorded.
-proof fn still_describes(before: Later, after: Later, start: Board, board: Board, site: Site) {
-  require before.describes(start, board), after.threshold == before.threshold
-  require board.placed.has(site), not start.placed.has(site), not before.bonds.has(site)
-  require every other: Site {
-    other == site or after.bonds.get(other) == before.bonds.get(other)
+// Tiles that are each too weak without the others and a site all wait for that site.
+proof fn all_wait(
+  later: Later,
+  start: Board,
+  board: Board,
+  site: Site,
+  is_missing: fn(Site) -> Bool,
+) {
+  require later.describes(start, board)
+  require every absent: Site {
+    if is_missing(absent) and absent != site { later.is_weak(absent, is_missing) }
   }
 
-  require after.bonds.has(site),
-    every side: Side {
-      after.bonds[site][Int(side)] == bond_among(
+  claim every waiter: Site {
+    if later.is_weak(waiter, is_missing) { waits(start, board, waiter, site) }
+  }
+
+  prove every waiter: Site {
+    if later.is_weak(waiter, is_missing) { waits(start, board, waiter, site) }
+  } by {
+    prove every other: Board {
+      if other.placed.get(waiter) is some(entry) and follows(start, board, other, entry.step) {
+        had(other, site, entry.step - 1)
+      }
+    } by {
+      step = other.placed[waiter].step
+      if not had(other, site, step - 1) {
+        prove every earlier: Site {
+          if had(other, earlier, step - 1) { not is_missing(earlier) }
+        } by {
+          stays_missing(later, start, board, other, step - 1, is_missing, earlier)
+        }
+
+        was_held(later, start, board, other, step, waiter)
+        bonds_are_real(later, start, board, waiter)
+      }
+    }
+  }
+}
+
+// A tile never bonds to a neighbor that needs it, as it attaches.
+proof fn starts_true(later: Later, start: Board, board: Board, site: Site, hold: Hold) {
+  require later.describes(start, board), board.placed.has(site), not start.placed.has(site)
+  require every side: Side {
+    not hold.awaits[Int(side)]
+      and hold.bonds[Int(side)] == bond_among(
         board,
         tile_of(board, site),
         site,
         side,
-        there => not before.needs(there, site),
+        there => not later.needs(there, site),
       )
-    }
+  }
 
-  claim after.describes(start, board)
+  claim is_true(start, board, site, hold)
 
-  prove every other, bonds in after.bonds {
-    every side: Side { after.is_bound(board, other, side, bonds[Int(side)]) }
-  } by {
-    prove other == site or before.is_bound(board, other, side, bonds[Int(side)])
-    if other.neighbor(side) is some(neighbor) and before.needs(neighbor, other) {
-      prove after.needs(neighbor, other)
-    }
+  all_wait(later, start, board, site, other => other == site)
+  prove every side: Side {
+    is_true_toward(start, board, site, side, hold.bonds[Int(side)], hold.awaits[Int(side)])
   }
 }
