@@ -40,6 +40,10 @@ const least_reach = 16
 //
 // It goes from the last tile to the first, so that it knows which neighbors wait for each. In most
 // designs the others let no rival stick, and then nothing has to be grown again.
+//
+// But one bond to spare can hide a wait, which hides the next, and so on across a whole design. So
+// once long searches have cost a step for each tile, every tile gets a routine search, rival or
+// not. Its reach keeps pace with that cost, so it adds little where it doesn't help.
 pub fn find_detour(start: Board, board: Board) -> Detour? {
   proved require carries_on(start, board)
   claim if result is some(detour) {
@@ -50,7 +54,10 @@ pub fn find_detour(start: Board, board: Board) -> Detour? {
 
   proof start_comes_first(start, board)
   var later = Later { threshold: board.tile_set.threshold }
+  var routine_reach = 0
+  var overrun = i128(0)  // The tiles that searches have gathered beyond their first reach.
   for at in reverse start.placed.size..board.placed.size {
+    invariant 0 <= overrun <= (board.placed.size - at) * (1 << 57)
     invariant later.describes(start, board)
     invariant every site: Site {
       later.holds.has(site) == (board.placed.position(site) is some(place) and place >= at)
@@ -62,8 +69,9 @@ pub fn find_detour(start: Board, board: Board) -> Detour? {
     tile = board.placed.value_at(at).tile
     facing = board.facing_among(site, neighbor => not later.waits_for(neighbor, site))
     var waiting = Set<Site>()
-    if board.tile_set.any_sticks(facing, besides: tile) {
-      search = later.settle(start, board, site)
+    if routine_reach > 0 or board.tile_set.any_sticks(facing, besides: tile) {
+      reach = max(least_reach, routine_reach)
+      search = later.settle(start, board, site, reach)
       if search.lets_rival_stick(board, site) {
         earlier = board.placed.keys()[start.placed.size..at]
         proof joins_up(later, start, board, at, search.regrown, earlier + search.regrown)
@@ -71,6 +79,7 @@ pub fn find_detour(start: Board, board: Board) -> Detour? {
       }
 
       proof is_safe_without(later, start, board, site, other => search.missing.has(other))
+      overrun += max(0, search.regrown.size + search.missing.size - reach)
       waiting = search.missing
     } else {
       proof is_safe_at_once(later, start, board, site)
@@ -79,6 +88,12 @@ pub fn find_detour(start: Board, board: Board) -> Detour? {
     hold = Hold { bonds: board.tile_set.bonds(tile, facing) }
     proof starts_true(later, start, board, site, hold)
     later.add(start, board, site, hold, waiting)
+
+    overrun_per_tile = Int(overrun / board.placed.size)
+    if overrun_per_tile > 4 * routine_reach {
+      routine_reach = least_reach + overrun_per_tile
+      later.search_all(start, board, routine_reach)
+    }
   }
 
   none
@@ -88,12 +103,13 @@ pub fn find_detour(start: Board, board: Board) -> Detour? {
 //
 // A search takes the tiles beyond its reach to be there, which can only help a rival. So this
 // starts near, and looks further only while a rival still sticks.
-fn Later.settle(self, start: Board, board: Board, site: Site) -> Search {
+fn Later.settle(self, start: Board, board: Board, site: Site, first_reach: Int) -> Search {
+  proved require first_reach > 0
   proved require @describes(start, board), not @holds.has(site), board.placed.has(site)
   claim @are_stuck(site, result.missing)
   claim if has_rival(board, site, result.missing) { @is_way_round(board, site, result.regrown) }
 
-  var reach = least_reach
+  var reach = first_reach
   loop {
     decreases Int.max_value() - reach
 
@@ -117,6 +133,24 @@ fn Search.lets_rival_stick(self, board: Board, site: Site) -> Bool {
 
   facing = board.facing_among(site, neighbor => not @missing.has(neighbor))
   board.tile_set.any_sticks(facing, besides: board.placed[site].tile)
+}
+
+// Adds the same tiles again, in the same order, each after a search for those that wait for it.
+fn Later.search_all(edit self, start: Board, board: Board, reach: Int) {
+  proved require @describes(start, board)
+  claim @describes(start, board)
+  claim every site: Site { @holds.has(site) == (old @holds).has(site) }
+
+  known = replace(edit @holds, Map())
+  for site, hold in known {
+    invariant @describes(start, board)
+    invariant every other: Site {
+      @holds.has(other) == (known.has(other) and not _rest.has(other))
+    }
+
+    search = @regrow(@gather(site, reach))
+    @add(start, board, site, hold, search.missing)
+  }
 }
 
 // Adds a tile, and remembers which of its neighbors are among those that wait for it.
