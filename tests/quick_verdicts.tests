@@ -47,6 +47,38 @@ test "ruling out a rival costs just the way round to it, and not all that grew l
   expect ending_of(Assembly(hairpins(length: 5, count: 10_000))).assembly.tile_count() == 100_000
 }
 
+// A path goes east, turns at a seed tile, and comes back two rows up. Its teeth reach across the
+// gap to offer a rival a hold, so no way round is shortened by the next.
+fn comb(length: Size) -> Design {
+  Design {
+    tiles: [
+      TileType { name: "out", west: "out", east: "out", north: "up" },
+      TileType { name: "stop", west: "stop" },
+      TileType { name: "turn", south: "up", east: "stop", north: "turn" },
+      TileType { name: "corner", south: "turn", west: "back" },
+      TileType { name: "back", west: "back", east: "back", south: "tooth" },
+      TileType { name: "tooth", north: "tooth", south: "lure" },
+      TileType { name: "rival", north: "lure" },
+    ],
+    strengths: Map.of_pairs([
+      ("out", 2),
+      ("up", 1),
+      ("stop", 1),
+      ("turn", 2),
+      ("back", 2),
+      ("tooth", 2),
+      ("lure", 2),
+    ]),
+    threshold: 2,
+    seed: Map.of_pairs([(Site(0, 0), "out"), (Site(length, 1), "stop")]),
+    boundary: Boundary(Site(0, 0), Site(length, 2)),
+  }
+}
+
+test "3,000 tiles are judged quickly, though each long way round is searched in full" {
+  expect ending_of(Assembly(comb(1000))).assembly.tile_count() == 3002
+}
+
 test "types that never attach don't slow a verdict, though they fit all over the ending" {
   var design = tiles.rectangle(300, 300)
   for i in 0..20_000 {
