@@ -172,7 +172,6 @@ fn Later.add(
   proof all_wait(self, start, board, site, other => waiting.has(other))
   for side in Side.all {
     invariant @describes(start, board) and is_true(start, board, site, hold)
-    invariant every other: Site { @holds.has(other) == (old @holds).has(other) }
 
     if site.neighbor(side) is some(neighbor) and waiting.has(neighbor) {
       hold.bonds[Int(side)] = 0

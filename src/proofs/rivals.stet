@@ -95,6 +95,7 @@ proof fn was_held(later: Later, start: Board, board: Board, other: Board, step: 
       }
     } by {
       if site.neighbor(side) is some(next) {
+        // Either of the two may wait for the other.
         came_after(start, board, other, step, site, next)
         came_after(start, board, other, step, next, site)
       }
@@ -218,8 +219,6 @@ proof fn is_safe_at_once(later: Later, start: Board, board: Board, site: Site) {
     if later.needs(absent, site) {
       later.is_weak(absent, other => other == site or later.needs(other, site))
     }
-  } by {
-    bonds_are_real(later, start, board, absent)
   }
 
   is_safe_without(later, start, board, site, other => other == site or later.needs(other, site))
@@ -259,7 +258,6 @@ proof fn all_wait(
         }
 
         was_held(later, start, board, other, step, waiter)
-        bonds_are_real(later, start, board, waiter)
       }
     }
   }
@@ -282,7 +280,4 @@ proof fn starts_true(later: Later, start: Board, board: Board, site: Site, hold:
   claim is_true(start, board, site, hold)
 
   all_wait(later, start, board, site, other => other == site)
-  prove every side: Side {
-    is_true_toward(start, board, site, side, hold.bonds[Int(side)], hold.awaits[Int(side)])
-  }
 }
