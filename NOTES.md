@@ -1,7 +1,7 @@
 # Notes
 
 ## Open questions
-- Should an edge be able to move inward past a tile? The ticket on moving the boundary lets each edge move inward, and names no refusal, but rule 2 says that no tile leaves or lies outside the boundary. For now rule 2 wins: such a move is refused, and changes nothing.
+None.
 
 ## Rules that must always hold
 1. A tile attaches only if its glues that match the tiles already there add up to the threshold.
@@ -11,10 +11,11 @@
 5. A tile's supporters are exactly the neighbors that it bonded to when it attached.
 6. Every edge where two tiles touch with different glues is reported, once.
 7. A generated counter or rectangle grows into just that, in any order, and stops by itself. If it's grown in stages, it ends as the same structure as in one go, once it has room.
-8. A verdict is never wrong. It's "one ending" only if every order of growth from the tiles in place ends in just that structure, and "several endings" only with a recipe that replays to a real race.
+8. A verdict is never wrong. It's "one ending" only if every order of growth from the tiles in place ends in just that structure, and "several endings" only with a recipe that replays to a real race. A race is found even if only a long way round leads to it.
 9. If there's one ending and no cut-off site, it's also the only ending in any larger boundary.
 10. Asking for a verdict changes nothing, not even the assembly's later random growth.
 11. Moving the boundary rewrites no history: the steps, supporters and races so far read just as they did.
+12. A verdict's time goes roughly by the number of tiles, and not by its square, for the designs in tests/patterns.stet: a Sierpinski pattern or a rectangle with a post, and hooks beside a row. That's so at any size and random seed, and if they're turned, mirrored or renamed.
 
 ## Other rules
 - A design is refused if its threshold is below 1, a strength is negative, a tile has a glue with no strength given, two types share a name, or its seed is empty, names an unknown type or reaches outside the boundary.
@@ -31,5 +32,8 @@
 - Moving the boundary away and back again may change the later random order.
 - A count to grow by, like a verdict's limit, is any Int from 0 up. A negative one is the caller's mistake, and panics.
 - A verdict follows the assembly's own random order up to the limit. If the tiles that it grew show a contest, it says "several endings" even though growth isn't finished. So which contest it names, and whether a limit is enough to find one, may depend on the random seed.
+- A verdict with a limit may be undecided though a race is ready now. With no limit, an endless design may go on growing though it has a contest.
+- A cut-off site comes with all of its types, however many there are.
+- Even a small move of the boundary may cost by all the tiles in place.
 - A recipe has no entry to spare, but a shorter one may exist.
 - Copies of an assembly share its tile types, so that a verdict's cost doesn't go by their number. Stet therefore doesn't let a `const` hold an assembly, though one can hold a design.

@@ -109,7 +109,11 @@ now stub and hand qualify
 
 **Give a limit if a design may grow without end in a vast boundary.** A verdict grows a copy of the assembly once, so its time and memory go by the tiles in place and those that it adds, whatever the boundary's size.
 
-A counter or a rectangle of a million tiles takes 1 to 3 seconds, also with its types renamed or with others that never attach. **The slower designs** are those where, at many sites, a rival type would fit against a later neighbor, and that neighbor rests on the site only by a long way round. Each such site costs as much as the tiles on its way round, so at worst the time goes by the square of the number of tiles. A path that doubles back, and offers a rival a hold all along its way out, takes 0.1 seconds for the 2,500 tiles that a 50 by 50 boundary holds, 2 seconds for 10,000, and minutes for 100,000.
+A counter, a rectangle or a Sierpinski pattern of a million tiles takes 1 to 3 seconds, also if it's turned or mirrored, or has its types renamed, or has others that never attach. So does either of the last two with one more seed tile bonded to its far side, and a row of small hooks with another row growing beside it.
+
+**The slower designs** are those where, at many sites, a rival type would fit against later neighbors, and only tiles far from the site show that those neighbors can't come first. Each such site may cost as much as all the tiles within that distance, whether or not they're on its way round. So at worst the time goes by the square of the number of tiles. What's found at one site often spares the next, so a path that doubles straight back along itself takes under a second for 100,000 tiles. But these two are known to be slow:
+- **A comb.** A path doubles back with a gap between its two ways, and teeth reach across to offer a rival a hold all along its way out. It takes 0.1 seconds for 3,000 tiles, 2 seconds for 10,000, and 6 minutes for 100,000.
+- **A solid pattern inside a comb.** A path leaves the pattern's far corner and comes back along one side, with a tooth that bonds to each row. If a rival fits all over the pattern, it takes 0.6 seconds for 40,000 tiles, 3 seconds for 160,000, and about a minute for a million.
 
 ## Growing in stages
 `move_boundary` gives an assembly a new boundary, at any moment. Here a counter is held to two rows, and then goes on.
@@ -170,9 +174,11 @@ A move's time and memory go at most by the tiles in place, whatever either bound
 | `verdict(limit = none)` | Whether every order of growth from here ends alike. `limit` is any Int from 0 up. |
 | `draw(view)` | A picture in text, with each type's `label`, and `+` for an open site. |
 
+**A picture's time and memory go by the size of its view,** however few tiles are in it, and no view is refused. So `draw(assembly.boundary())` runs out of memory if the boundary is vast. **Any character may be a label, even one that misleads.** A tile labeled `+` looks like an open site, one labeled `.` looks like an empty site, and a newline splits its row.
+
 Races describe one run. Another order may have races that this one didn't, and that order may be rare. Only `verdict` can show that a design has just one ending.
 
-Time and memory go by the number of tiles and types, and not by the boundary's size. A counter or a rectangle of a million tiles grows in about a second. A site takes longer when many types qualify there, but the types that don't qualify cost it nothing, whatever glues they share.
+Growth's time and memory go by the number of tiles and types, and not by the boundary's size. A counter or a rectangle of a million tiles grows in about a second. A site takes longer when many types qualify there, but the types that don't qualify cost it nothing, whatever glues they share.
 
 ## What's proved
 **Designs.** A design is accepted exactly when it has none of the faults that NOTES.md lists, and a refusal names a fault that it really has.
@@ -219,7 +225,7 @@ Time and memory go by the number of tiles and types, and not by the boundary's s
 
 ## What's only tested
 - **Chance.** Over 6,000 random seeds, a step picks evenly among up to 12 sites and 9 types, whatever the strength of the bond. A random seed repeats its order, also with the same moves.
-- **Speed.** Designs of up to 160,000 types grow within a test's limits, though their types share glues. Verdicts come within them too, with many idle types, many rivals that can't come, or a long recipe. So does a move that opens 50,000 sites to 100,000 types each.
+- **Speed.** Designs of up to 160,000 types grow within a test's limits, though their types share glues. Verdicts come within them too, with many idle types, many rivals that can't come, or a long recipe. That includes drawn hooks among rows, and solid fields with one more seed tile, turned and mirrored each way. A move that opens 50,000 sites to 100,000 types each is within them too.
 - **Pictures,** including the labels of a rectangle's tiles.
 - **Growing a trace again** from its own tiles alone.
 - **Details:** the order of the seed's tiles in `placements`, the number of types in a generated design, which tile a refused move names, and the wording of errors.
@@ -227,5 +233,7 @@ Time and memory go by the number of tiles and types, and not by the boundary's s
 The tests also check the proved rules in another way, in case a claim says the wrong thing.
 - Random designs are compared at each step with a plain model, which shares no code with the package. That's also done while the boundary moves in and out.
 - Verdicts on 5,000 small random designs are compared with another model, which tries every order. So are 1,000 after a move.
+- Verdicts on 150 rectangles with extra seed tiles are compared with a model that holds back each site in turn.
 - Counters are grown in full from every start up to 6 bits, and for a few rows at any width, across a carry into each place. Rectangles are grown at random sizes up to 40 by 40, and with arms of up to 70,000 tiles.
 - test/importer.sh imports the package into a new program, and grows and judges a million tiles of each. It also grows a million in two stages.
+- test/large_verdicts.sh judges about a million tiles of Sierpinski's pattern, of rectangles and of hooks. One has a race that only the longest way round leads to.
