@@ -113,7 +113,7 @@ A counter, a rectangle or a Sierpinski pattern of a million tiles takes 1 to 3 s
 
 **The slower designs** are those where, at many sites, a rival type would fit against later neighbors, and only tiles far from the site show that those neighbors can't come first. Each such site may cost as much as all the tiles within that distance, whether or not they're on its way round. So at worst the time goes by the square of the number of tiles. What's found at one site often spares the next, so a path that doubles straight back along itself takes under a second for 100,000 tiles. But these two are known to be slow:
 - **A comb.** A path doubles back with a gap between its two ways, and teeth reach across to offer a rival a hold all along its way out. It takes 0.1 seconds for 3,000 tiles, 2 seconds for 10,000, and 6 minutes for 100,000.
-- **A solid pattern inside a comb.** A path leaves the pattern's far corner and comes back along one side, with a tooth that bonds to each row. If a rival fits all over the pattern, it takes 0.6 seconds for 40,000 tiles, 3 seconds for 160,000, and about a minute for a million.
+- **A solid pattern inside a comb.** A path leaves the pattern's far corner and comes back along one side, with a tooth that bonds to each row. If a rival fits all over the pattern, it takes 0.6 seconds for 40,000 tiles, 3 seconds for 160,000, and 2 minutes for a million.
 
 ## Growing in stages
 `move_boundary` gives an assembly a new boundary, at any moment. Here a counter is held to two rows, and then goes on.
