@@ -1,4 +1,4 @@
-import tiles { Assembly, Design, Mismatch, Site }
+import tiles { Assembly, Boundary, Design, Mismatch, Race, Site, TileType }
 import ./designs { square }
 
 fn mismatches_of(design: Design) -> List<Mismatch> {
@@ -35,4 +35,30 @@ test "the seed's own edges count, unless both sides are bare" {
       neighbor_glue: "up",
     },
   ]
+}
+
+test "a glue with no strength mismatches a bare side, and supports nothing where it matches" {
+  var assembly = Assembly(Design {
+    tiles: [
+      TileType { name: "S", east: "a", north: "z" },
+      TileType { name: "A", west: "a", north: "b" },
+      TileType { name: "B", south: "b", west: "c" },
+      TileType { name: "C", east: "c", south: "z" },
+      TileType { name: "D", east: "c" },
+    ],
+    strengths: Map.of_pairs([("a", 1), ("b", 1), ("c", 1), ("z", 0)]),
+    threshold: 1,
+    seed: Map.of_pairs([(Site(0, 0), "S")]),
+    boundary: Boundary(Site(0, 0), Site(1, 1)),
+  })
+
+  (site, winner) = (Site(0, 1), each("C", "D"))
+  assembly.attach(Site(1, 0), "A")
+  assembly.attach(Site(1, 1), "B")
+  assembly.attach(site, winner)
+
+  bare = Mismatch { site: Site(0, 0), side: :north, glue: "z", neighbor: site, neighbor_glue: none }
+  expect assembly.mismatches() == if winner == "D" { [bare] } else { [] }
+  expect assembly.supporters(site).map(supporter => supporter.site) == [Site(1, 1)]
+  expect assembly.races() == [Race { site, step: 3, winner, contenders: ["C", "D"] }]
 }

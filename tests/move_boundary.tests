@@ -180,3 +180,20 @@ test "a move takes no longer when many types qualify at the sites that it opens"
   assembly.move_boundary(everywhere)
   expect assembly.open_sites().size == length - 1
 }
+
+// The sites that a run fills, with a move after its second step.
+fn recorded_run_with_move(random_seed: Int) -> Text {
+  var design = flood(Site(0, 0), up_to(2, 1))
+  design.seed[Site(2, 0)] = "water"
+  var assembly = Assembly(design, random_seed)
+  assembly.grow_by(2)
+  assembly.move_boundary(Boundary(Site(-1, -1), Site(3, 1)))
+  assembly.grow_by(4)
+  assembly.placements()[2..].map(placed => "{placed.site}").join(" ")
+}
+
+// A caller's saved random seed and moves have to give the same run after the package changes.
+test recorded_run_with_move {
+  0 => "(1, 0) (0, 1) (2, -1) (-1, 0) (1, -1) (1, 1)"
+  7 => "(2, 1) (1, 1) (3, 1) (0, 1) (0, -1) (-1, 0)"
+}

@@ -1,7 +1,7 @@
 // If a verdict did needless work for each tile or each type, these tests would run far past a
 // test's limit on steps or time. test/importer.sh has the designs of a million tiles.
 
-import tiles { Assembly, Boundary, CutOff, Design, Site, TileType }
+import tiles { Assembly, Boundary, CutOff, Design, Side, Site, TileType }
 import ./designs { contest_of, ending_of, replayed }
 import ./patterns {
   baited_rectangle, bonded_hooks, hooks, rectangle_with_decoy, sierpinski, with_post,
@@ -143,4 +143,30 @@ test "a race is found quickly, though only the longest way round leads to it" {
 test "with a bare post, there's no way round to that race" {
   ending = ending_of(Assembly(baited_rectangle(200, post_glue: none)))
   expect ending.assembly.tile_count() == 40_002
+}
+
+// A path leaves the rectangle's far corner and comes back along its east side, with a tooth that
+// bonds to each row.
+fn rectangle_in_comb(size: Int) -> Design {
+  var design = rectangle_with_decoy(size, size)
+  design.strengths["stop"] = 1
+  for glue in ["over", "turn", "back", "tooth"] { design.strengths[glue] = 2 }
+  design.tiles += [
+    TileType { name: "stop", east: "stop" },
+    TileType { name: "hinge", south: "fill", west: "stop", east: "over" },
+    TileType { name: "bridge", west: "over", east: "turn" },
+    TileType { name: "bend", west: "turn", south: "back" },
+    TileType { name: "back", north: "back", south: "back", west: "tooth" },
+    TileType { name: "tooth", east: "tooth", west: "fill" },
+  ]
+  design.seed[Site(size - 2, size)] = "stop"
+  design.boundary.north_east = Site(size + 1, size)
+  design
+}
+
+test "a solid pattern inside a comb has one ending" {
+  ending = ending_of(Assembly(rectangle_in_comb(100)))
+  expect ending.assembly.tile_count() == 10_204 and ending.cut_off == [cut(101, -1, "back")]
+  expect ending.assembly.mismatches().map(edge => (edge.site, edge.side))
+    == [(Site(98, 99), Side.north), (Site(99, 0), Side.east)]
 }

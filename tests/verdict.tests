@@ -1,4 +1,4 @@
-import tiles { Assembly, Attachment, Boundary, CutOff, Design, Side, Site, TileType }
+import tiles { Assembly, Attachment, Boundary, Contest, CutOff, Design, Side, Site, TileType }
 import ./designs { check_contest, contest_of, ending_of, flood, replayed, square }
 
 const everywhere =
@@ -172,4 +172,34 @@ test "asking doesn't change later random growth" (random_seed: Int) {
   while asked.step() is not none { _ = asked.verdict() }
   unasked.grow()
   expect asked.placements() == unasked.placements()
+}
+
+test "a race counts only once the limit lets its site be filled, even if it's ready now" {
+  var assembly = Assembly(twins())
+  expect assembly.verdict(limit: 2) is :undecided
+  expect assembly.verdict(limit: 3) is :several_endings(_)
+
+  assembly.grow_by(2)
+  expect assembly.qualifying(Site(1, 1)) == ["filler", "twin"]
+  expect assembly.verdict(limit: 0) is :undecided
+  expect contest_of(assembly, limit: 1)
+    == Contest { site: Site(1, 1), recipe: [], contenders: ["filler", "twin"] }
+}
+
+test "a limit finds a contest beside endless growth" {
+  types: List<TileType> = [
+    TileType { name: "left", east: "a", north: "p" },
+    TileType { name: "stub", west: "a" },
+    TileType { name: "right", west: "b" },
+    TileType { name: "arm", east: "b", west: "c" },
+    TileType { name: "wrist", east: "c", west: "d" },
+    TileType { name: "hand", east: "d" },
+    TileType { name: "pole", north: "p", south: "p" },
+  ]
+
+  design = simple(types, [(Site(0, 0), "left"), (Site(4, 0), "right")], Site(4, 0))
+  assembly = Assembly(Design { ..design, boundary: everywhere }, random_seed: each(0..4))
+  contest = contest_of(assembly, limit: 100)
+  expect contest.site == Site(1, 0) and contest.contenders == ["stub", "hand"]
+  expect contest.recipe == [entry(3, 0, "arm"), entry(2, 0, "wrist")]
 }
