@@ -15,7 +15,7 @@ None.
 9. If there's one ending and no cut-off site, it's also the only ending in any larger boundary.
 10. Asking for a verdict changes nothing, not even the assembly's later random growth.
 11. Moving the boundary rewrites no history: the steps, supporters and races so far read just as they did.
-12. A verdict's time goes roughly by the number of tiles, and not by its square, for the designs in tests/patterns.stet: a Sierpinski pattern or a rectangle with a post, and hooks beside a row. That's so at any size and random seed, and if they're turned, mirrored or renamed.
+12. A verdict's time goes roughly by the number of tiles, and not by its square, for these designs in tests/designs.stet: a Sierpinski pattern or a rectangle with a post, and hooks beside a row. That's so at any size and random seed, and if they're turned, mirrored or renamed.
 
 ## Other rules
 - A design is refused if its threshold is below 1, a strength is negative, a tile has a glue with no strength given, two types share a name, or its seed is empty, names an unknown type or reaches outside the boundary.

@@ -27,7 +27,7 @@ fn count_first_steps(design: Design) -> Map<(Site, Text), Int> {
 }
 
 // The seed's eastern site takes just one type, and its northern site takes any of the rivals.
-fn contest(rivals: Int) -> Design {
+fn seed_with_rivals(rivals: Int) -> Design {
   types: List<TileType> = [
     TileType { name: "seed", north: "up", east: "along" },
     TileType { name: "sill", west: "along" },
@@ -53,7 +53,7 @@ test "each open site is as likely as any other" {
 
 test "each type at a site is as likely as any other, and more types don't favor the site" {
   rivals = each(2, 3, 9)
-  counts = count_first_steps(contest(rivals))
+  counts = count_first_steps(seed_with_rivals(rivals))
   check_share(counts[(Site(1, 0), "sill")], odds: 2)
   for i in 0..rivals {
     check_share(counts.get((Site(0, 1), "rival {i}")) else 0, odds: 2 * rivals)

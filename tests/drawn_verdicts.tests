@@ -3,12 +3,12 @@
 
 import random
 import tiles { Assembly, Boundary, Design, Site, TileType }
-import ./designs { ending_of }
-import ./patterns { Pose, disguised, rectangle_with_decoy, sierpinski }
+import ./checks { expect_ending }
+import ./designs { Pose, disguised, rectangle_with_decoy, sierpinski, with_post }
 
 fn check_one_ending(design: Design, pose: Pose, edit rng: random.Rng) {
   var assembly = Assembly(disguised(design, pose), random_seed: rng.below(1 << 32))
-  ending = ending_of(assembly)
+  ending = expect_ending(assembly)
   assembly.grow()
   expect assembly.tile_count() >= 40_000
   expect ending.assembly.tile_count() == assembly.tile_count()
@@ -85,11 +85,7 @@ fn field_with_post(tile_count: Int, edit rng: random.Rng) -> Design {
   field.grow()
   y = [height - 1, 1 + rng.below(height - 1)][rng.below(2)]
   touched = design.tiles.first_where(tile => field.tile_at(Site(width - 1, y)) == tile.name)
-  post = TileType { name: "post", west: touched?.east }
-  design.tiles.push(post)
-  design.seed[Site(width, y)] = "post"
-  design.boundary.north_east.x = width
-  design
+  with_post(design, touched?.east, row: y)
 }
 
 test "a bond to spare doesn't slow the verdict on a solid field" {

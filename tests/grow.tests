@@ -1,5 +1,5 @@
 import tiles { Assembly, Boundary, Design, Site, TileType }
-import ./designs { flood, square }
+import ./designs { everywhere, flood, square }
 
 test "growth stops by itself when nothing more sticks" (random_seed: Int) {
   var assembly = Assembly(square(), random_seed)
@@ -35,8 +35,6 @@ test "the largest count grows as many tiles as it takes, and 0 grows none" {
 }
 
 fn first_sites(random_seed: Int) -> List<Site?> {
-  everywhere =
-    Boundary(Site(Int.min_value(), Int.min_value()), Site(Int.max_value(), Int.max_value()))
   var assembly = Assembly(flood(Site(0, 0), everywhere), random_seed)
   List.filled_by(20, _ => assembly.step())
 }

@@ -2,7 +2,7 @@
 // the square of the tiles.
 
 import tiles { Assembly, Design }
-import ./patterns {
+import ./designs {
   baited_rectangle, bonded_hooks, hooks, rectangle_with_decoy, sierpinski, with_post,
 }
 

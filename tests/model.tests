@@ -5,7 +5,7 @@ import random
 import tiles {
   Assembly, Boundary, Design, Mismatch, Placement, Race, Side, Site, Supporter, TileType,
 }
-import ./designs { check_regrows }
+import ./checks { check_regrows }
 
 // The sites that the model looks at: the largest boundary that it's given, and a ring outside it.
 const sites: List<Site> = List.filled_by(36, i => Site(i % 6 - 1, i / 6 - 1))

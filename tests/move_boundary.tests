@@ -1,8 +1,6 @@
 import tiles { Assembly, Attachment, Boundary, CutOff, Design, Site, TileLeftOutside, TileType }
-import ./designs { contest_of, ending_of, flood }
-
-const everywhere =
-  Boundary(Site(Int.min_value(), Int.min_value()), Site(Int.max_value(), Int.max_value()))
+import ./checks { expect_contest, expect_ending }
+import ./designs { everywhere, flood, twins }
 
 // The boundary from (0, 0) to a north-east site.
 fn up_to(x: Int, y: Int) -> Boundary { Boundary(Site(0, 0), Site(x, y)) }
@@ -44,7 +42,7 @@ test "a rectangle is held back, and then let go" (random_seed: Int) {
   expect assembly.attach(Site(0, 1), "left 1") fails :outside_boundary
   assembly.grow()
   expect assembly.tile_count() == 4
-  expect ending_of(assembly).cut_off == [CutOff { site: Site(0, 1), qualifying: ["left 1"] }]
+  expect expect_ending(assembly).cut_off == [CutOff { site: Site(0, 1), qualifying: ["left 1"] }]
 
   assembly.move_boundary(up_to(3, 3))
   assembly.grow()
@@ -52,15 +50,12 @@ test "a rectangle is held back, and then let go" (random_seed: Int) {
 }
 
 test "a verdict goes by the new boundary" (random_seed: Int) {
-  var design = Design { ..tiles.rectangle(2, 2), boundary: up_to(1, 0) }
-  filler = design.tiles.first_where(tile => tile.name == "filler") else panic("there's no filler")
-  design.tiles.push(TileType { ..filler, name: "twin" })
-  var assembly = Assembly(design, random_seed)
+  var assembly = Assembly(Design { ..twins(), boundary: up_to(1, 0) }, random_seed)
   assembly.grow()
   expect assembly.verdict() is :one_ending(_)
 
   assembly.move_boundary(up_to(1, 1))
-  contest = contest_of(assembly)
+  contest = expect_contest(assembly)
   expect contest.site == Site(1, 1) and contest.contenders == ["filler", "twin"]
   expect contest.recipe == [Attachment { site: Site(0, 1), tile: "left 1" }]
   assembly.grow()
@@ -69,7 +64,7 @@ test "a verdict goes by the new boundary" (random_seed: Int) {
 
 test "an ending grows on, and the assembly that was asked doesn't" {
   asked = Assembly(Design { ..tiles.counter(3), boundary: up_to(2, 3) })
-  var ending = ending_of(asked)
+  var ending = expect_ending(asked)
   ending.assembly.move_boundary(up_to(2, 5))
   ending.assembly.grow()
   expect ending.assembly.tile_count() == 18

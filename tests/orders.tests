@@ -2,8 +2,8 @@
 
 import random
 import tiles { Assembly, Boundary, CutOff, Design, Ending, Site, TileType }
-import ./designs { check_contest, contest_of, ending_of }
-import ./patterns { disguised, rectangle_with_decoy }
+import ./checks { check_contest, expect_contest, expect_ending }
+import ./designs { disguised, rectangle_with_decoy }
 
 type Structure = Map<Site, Text>
 
@@ -163,9 +163,9 @@ fn check_verdicts(design: Design, assembly: Assembly) -> Case {
 
   if endings(design, start) is [only] {
     needed = only.size - start.size
-    ending = ending_of(assembly)
+    ending = expect_ending(assembly)
     check_ending(design, assembly, ending, only)
-    expect structure_of(ending_of(assembly, limit: needed).assembly) == only
+    expect structure_of(expect_ending(assembly, limit: needed).assembly) == only
     for limit in 0..needed { expect assembly.verdict(limit) is :undecided }
 
     if only.any((site, _) => not start.has(site) and fitting(design, only, site).size > 1) {
@@ -177,7 +177,7 @@ fn check_verdicts(design: Design, assembly: Assembly) -> Case {
 
   var run = copy assembly
   run.grow()
-  check_contest(assembly, contest_of(assembly))
+  check_contest(assembly, expect_contest(assembly))
   for limit in 0..12 {
     match assembly.verdict(limit) {
       :one_ending(_) => panic("there are several endings")
@@ -244,7 +244,7 @@ test "fields with posts have a contest just if holding back some site shows one"
     design = random_posts(edit rng)
     assembly = Assembly(design, random_seed)
     if sites_of(design.boundary).any(site => is_contested_last(design, site)) {
-      check_contest(assembly, contest_of(assembly))
+      check_contest(assembly, expect_contest(assembly))
       contests += 1
     } else {
       expect assembly.verdict() is :one_ending(_)

@@ -2,8 +2,8 @@
 // test's limit on steps or time. test/importer.sh has the designs of a million tiles.
 
 import tiles { Assembly, Boundary, CutOff, Design, Side, Site, TileType }
-import ./designs { contest_of, ending_of, replayed }
-import ./patterns {
+import ./checks { expect_contest, expect_ending, replayed }
+import ./designs {
   baited_rectangle, bonded_hooks, hooks, rectangle_with_decoy, sierpinski, with_post,
 }
 
@@ -36,15 +36,17 @@ fn hairpins(length: Size, count: Size) -> Design {
 }
 
 test "2,500 tiles are judged quickly, though each rival is ruled out only by a long way round" {
-  expect ending_of(Assembly(hairpins(length: 1250, count: 1))).assembly.tile_count() == 2500
+  expect expect_ending(Assembly(hairpins(length: 1250, count: 1))).assembly.tile_count() == 2500
 }
 
 test "a way round is searched only as far as the one that was found for the next site" {
-  expect ending_of(Assembly(hairpins(length: 50_000, count: 1))).assembly.tile_count() == 100_000
+  expect expect_ending(Assembly(hairpins(length: 50_000, count: 1))).assembly.tile_count()
+    == 100_000
 }
 
 test "ruling out a rival costs just the way round to it, and not all that grew later" {
-  expect ending_of(Assembly(hairpins(length: 5, count: 10_000))).assembly.tile_count() == 100_000
+  expect expect_ending(Assembly(hairpins(length: 5, count: 10_000))).assembly.tile_count()
+    == 100_000
 }
 
 // A path goes east, turns at a seed tile, and comes back two rows up. Its teeth reach across the
@@ -76,7 +78,7 @@ fn comb(length: Size) -> Design {
 }
 
 test "3,000 tiles are judged quickly, though each long way round is searched in full" {
-  expect ending_of(Assembly(comb(1000))).assembly.tile_count() == 3002
+  expect expect_ending(Assembly(comb(1000))).assembly.tile_count() == 3002
 }
 
 test "types that never attach don't slow a verdict, though they fit all over the ending" {
@@ -85,7 +87,7 @@ test "types that never attach don't slow a verdict, though they fit all over the
     design.tiles.push(TileType { name: "decoy {i}", north: "fill", east: "fill", west: "fill" })
   }
 
-  expect ending_of(Assembly(design)).assembly.tile_count() == 90_000
+  expect expect_ending(Assembly(design)).assembly.tile_count() == 90_000
 }
 
 test "a long recipe is cut down quickly" {
@@ -97,7 +99,7 @@ test "a long recipe is cut down quickly" {
     TileType { name: "rival", east: "lure", south: "fill" },
   ]
 
-  contest = contest_of(Assembly(design))
+  contest = expect_contest(Assembly(design))
   expect contest.site == Site(298, 299) and contest.recipe.size == 299 * 300 - 2
 }
 
@@ -109,39 +111,39 @@ test "a verdict with a small limit is cheap, however many types there are" {
 fn cut(x: Int, y: Int, tile: Str) -> CutOff { CutOff { site: Site(x, y), qualifying: [tile] } }
 
 test "hooks are judged quickly, though a row touches them" {
-  ending = ending_of(Assembly(hooks(40_000)))
+  ending = expect_ending(Assembly(hooks(40_000)))
   expect ending.assembly.tile_count() == 120_000
   expect ending.cut_off
     == [cut(-1, 0, "W"), cut(40_000, 0, "W"), cut(-1, 1, "B"), cut(40_000, 1, "A")]
 }
 
 test "hooks are judged quickly, though they're bonded to a row" {
-  ending = ending_of(Assembly(bonded_hooks(40_000)))
+  ending = expect_ending(Assembly(bonded_hooks(40_000)))
   expect ending.assembly.tile_count() == 120_000
   expect ending.cut_off
     == [cut(-1, 0, "B"), cut(40_000, 0, "A"), cut(-1, 2, "W"), cut(40_000, 2, "W")]
 }
 
 test "a post at a Sierpinski pattern's far corner doesn't slow its verdict" {
-  ending = ending_of(Assembly(with_post(sierpinski(200, 200), "0")))
+  ending = expect_ending(Assembly(with_post(sierpinski(200, 200), "0")))
   expect ending.assembly.tile_count() == 40_001 and ending.cut_off == []
 }
 
 test "a post at a rectangle's far corner doesn't slow its verdict" {
-  ending = ending_of(Assembly(with_post(rectangle_with_decoy(200, 200), "fill")))
+  ending = expect_ending(Assembly(with_post(rectangle_with_decoy(200, 200), "fill")))
   expect ending.assembly.tile_count() == 40_001 and ending.cut_off == []
 }
 
 test "a race is found quickly, though only the longest way round leads to it" {
   assembly = Assembly(baited_rectangle(200, post_glue: "fill"), random_seed: each(0..4))
-  contest = contest_of(assembly)
+  contest = expect_contest(assembly)
   expect contest.site == Site(0, 199) and contest.contenders == ["left 199", "rival"]
   expect contest.recipe.size == 39_998
   expect replayed(assembly, contest.recipe).qualifying(contest.site) == contest.contenders
 }
 
 test "with a bare post, there's no way round to that race" {
-  ending = ending_of(Assembly(baited_rectangle(200, post_glue: none)))
+  ending = expect_ending(Assembly(baited_rectangle(200, post_glue: none)))
   expect ending.assembly.tile_count() == 40_002
 }
 
@@ -165,7 +167,7 @@ fn rectangle_in_comb(size: Int) -> Design {
 }
 
 test "a solid pattern inside a comb has one ending" {
-  ending = ending_of(Assembly(rectangle_in_comb(100)))
+  ending = expect_ending(Assembly(rectangle_in_comb(100)))
   expect ending.assembly.tile_count() == 10_204 and ending.cut_off == [cut(101, -1, "back")]
   expect ending.assembly.mismatches().map(edge => (edge.site, edge.side))
     == [(Site(98, 99), Side.north), (Site(99, 0), Side.east)]

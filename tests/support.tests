@@ -1,5 +1,6 @@
 import tiles { Assembly, Design, Site, Supporter }
-import ./designs { check_regrows, square }
+import ./checks { check_regrows }
+import ./designs { square }
 
 // Attaches the square's tiles, the post first.
 fn built(design: Design) -> Assembly {

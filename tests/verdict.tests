@@ -1,8 +1,6 @@
 import tiles { Assembly, Attachment, Boundary, Contest, CutOff, Design, Side, Site, TileType }
-import ./designs { check_contest, contest_of, ending_of, flood, replayed, square }
-
-const everywhere =
-  Boundary(Site(Int.min_value(), Int.min_value()), Site(Int.max_value(), Int.max_value()))
+import ./checks { check_contest, expect_contest, expect_ending, replayed }
+import ./designs { everywhere, flood, square, twins }
 
 // The threshold and every strength are 1, and the boundary starts at (0, 0).
 fn simple(take types: List<TileType>, take seed: List<(Site, Text)>, north_east: Site) -> Design {
@@ -44,30 +42,30 @@ fn arms() -> Design {
 
 test "unequal arms have several endings, whatever the random seed" (random_seed: Int) {
   assembly = Assembly(arms(), random_seed)
-  contest = contest_of(assembly)
+  contest = expect_contest(assembly)
   expect contest.site == Site(3, 0) and contest.contenders == ["l3", "r12"]
 
   needed = List.filled_by(11, i => "r{i + 1}") + ["l1", "l2"]
   expect contest.recipe.map(step => copy step.tile).sorted() == needed.sorted()
-  expect contest_of(assembly) == contest
+  expect expect_contest(assembly) == contest
   check_contest(assembly, contest)
 }
 
 test "once the short arm has won, there's one ending, with a mismatch" {
   short_arm = [entry(1, 0, "l1"), entry(2, 0, "l2"), entry(3, 0, "l3")]
-  ending = ending_of(replayed(Assembly(arms()), short_arm))
+  ending = expect_ending(replayed(Assembly(arms()), short_arm))
   expect ending.assembly.tile_count() == 17 and ending.cut_off == []
   expect ending.assembly.mismatches().map(edge => (edge.site, edge.neighbor))
     == [(Site(3, 0), Site(4, 0))]
 }
 
 test "a race that's ready needs no recipe, and one that's over doesn't count" {
-  var assembly = replayed(Assembly(arms()), contest_of(Assembly(arms())).recipe)
-  contest = contest_of(assembly)
+  var assembly = replayed(Assembly(arms()), expect_contest(Assembly(arms())).recipe)
+  contest = expect_contest(assembly)
   expect contest.site == Site(3, 0) and contest.recipe == []
 
   assembly.attach(Site(3, 0), "r12")
-  expect ending_of(assembly).assembly.races().map(race => race.site) == [Site(3, 0)]
+  expect expect_ending(assembly).assembly.races().map(race => race.site) == [Site(3, 0)]
 }
 
 // X would fit at (1, 0) against D, but D needs A there first.
@@ -85,7 +83,7 @@ fn curl() -> Design {
 }
 
 test "a rival that can never come leaves one ending" {
-  ending = ending_of(Assembly(curl()))
+  ending = expect_ending(Assembly(curl()))
   expect ending.assembly.tile_count() == 5 and ending.cut_off == []
 }
 
@@ -93,14 +91,14 @@ test "a second way round lets the rival come" (random_seed: Int) {
   var types = curl().tiles + [TileType { name: "E", south: "f", east: "g" }]
   types[0].north = "f"
   types[2].west = "g"
-  contest = contest_of(Assembly(simple(types, [(Site(0, 0), "S")], Site(2, 1)), random_seed))
+  contest = expect_contest(Assembly(simple(types, [(Site(0, 0), "S")], Site(2, 1)), random_seed))
   expect contest.site == Site(1, 0) and contest.contenders == ["A", "X"]
   expect contest.recipe == [entry(0, 1, "E"), entry(1, 1, "B"), entry(2, 1, "C"), entry(2, 0, "D")]
 }
 
 test "endless growth is cut off all round" {
   tile = TileType { name: "t", north: "a", east: "a", south: "a", west: "a" }
-  ending = ending_of(Assembly(simple([tile], [(Site(0, 0), "t")], Site(1, 0))))
+  ending = expect_ending(Assembly(simple([tile], [(Site(0, 0), "t")], Site(1, 0))))
   sites = [Site(0, -1), Site(1, -1), Site(-1, 0), Site(2, 0), Site(0, 1), Site(1, 1)]
   expect ending.assembly.tile_count() == 2
   expect ending.cut_off == sites.map(site => CutOff { site, qualifying: ["t"] })
@@ -108,15 +106,18 @@ test "endless growth is cut off all round" {
 
 test "a counter stops by itself, and its verdict needs a limit of all its tiles" {
   design = tiles.counter(3)
-  ending = ending_of(Assembly(design), limit: each(none, 23, Int.max_value()))
+  ending = expect_ending(Assembly(design), limit: each(none, 23, Int.max_value()))
   expect ending.assembly.tile_count() == 24 and ending.cut_off == []
   expect ending.assembly.draw(design.boundary) == "111\n110\n101\n100\n011\n010\n001\n000"
   expect Assembly(design).verdict(limit: each(0, 22)) is :undecided
 }
 
 test "a counter with too few rows is cut off where the next would start" {
-  ending =
-    ending_of(Assembly(Design { ..tiles.counter(3), boundary: Boundary(Site(0, 0), Site(2, 3)) }))
+  ending = expect_ending(Assembly(Design {
+    ..tiles.counter(3),
+    boundary: Boundary(Site(0, 0), Site(2, 3)),
+  }))
+
   expect ending.assembly.tile_count() == 12
   expect ending.cut_off == [CutOff { site: Site(0, 4), qualifying: ["flip"] }]
 }
@@ -127,42 +128,29 @@ test "a limit stops a vast design" {
 }
 
 test "a vast boundary costs a small design nothing" {
-  expect ending_of(Assembly(Design { ..square(), boundary: everywhere })).cut_off == []
+  expect expect_ending(Assembly(Design { ..square(), boundary: everywhere })).cut_off == []
 }
 
 test "a race settles the verdict of endless growth, even with no limit" {
   var design = flood(Site(0, 0), everywhere)
   design.tiles.push(TileType { name: "oil", south: "wet" })
-  check_contest(Assembly(design), contest_of(Assembly(design)))
+  check_contest(Assembly(design), expect_contest(Assembly(design)))
 }
 
 test "a finished assembly is its own ending, even with a limit of 0" {
   var assembly = Assembly(arms())
   assembly.grow()
-  expect ending_of(assembly, limit: 0).assembly.placements() == assembly.placements()
-}
-
-fn twins() -> Design {
-  var design = tiles.rectangle(2, 2)
-  design.tiles.push(TileType {
-    name: "twin",
-    north: "fill",
-    east: "fill",
-    south: "fill",
-    west: "fill",
-  })
-
-  design
+  expect expect_ending(assembly, limit: 0).assembly.placements() == assembly.placements()
 }
 
 test "endings differ even by just a type's name" (random_seed: Int) {
-  contest = contest_of(Assembly(twins(), random_seed))
+  contest = expect_contest(Assembly(twins(), random_seed))
   expect contest.site == Site(1, 1) and contest.contenders == ["filler", "twin"]
   expect contest.recipe.map(step => copy step.tile).sorted() == ["bottom 1", "left 1"]
 }
 
 test "a contest beyond the boundary doesn't count" {
-  ending = ending_of(Assembly(Design { ..twins(), boundary: Boundary(Site(0, 0), Site(1, 0)) }))
+  ending = expect_ending(Assembly(Design { ..twins(), boundary: Boundary(Site(0, 0), Site(1, 0)) }))
   expect ending.assembly.tile_count() == 2
   expect ending.cut_off == [CutOff { site: Site(0, 1), qualifying: ["left 1"] }]
 }
@@ -182,7 +170,7 @@ test "a race counts only once the limit lets its site be filled, even if it's re
   assembly.grow_by(2)
   expect assembly.qualifying(Site(1, 1)) == ["filler", "twin"]
   expect assembly.verdict(limit: 0) is :undecided
-  expect contest_of(assembly, limit: 1)
+  expect expect_contest(assembly, limit: 1)
     == Contest { site: Site(1, 1), recipe: [], contenders: ["filler", "twin"] }
 }
 
@@ -199,7 +187,7 @@ test "a limit finds a contest beside endless growth" {
 
   design = simple(types, [(Site(0, 0), "left"), (Site(4, 0), "right")], Site(4, 0))
   assembly = Assembly(Design { ..design, boundary: everywhere }, random_seed: each(0..4))
-  contest = contest_of(assembly, limit: 100)
+  contest = expect_contest(assembly, limit: 100)
   expect contest.site == Site(1, 0) and contest.contenders == ["stub", "hand"]
   expect contest.recipe == [entry(3, 0, "arm"), entry(2, 0, "wrist")]
 }

@@ -1,7 +1,46 @@
-// Designs where a rival would fit at a great many sites, but can't come. Tests and scripts share
-// them.
+// The designs that several tests or scripts share, and ways to vary them.
 
 import tiles { Boundary, Design, Site, TileType }
+
+pub const everywhere =
+  Boundary(Site(Int.min_value(), Int.min_value()), Site(Int.max_value(), Int.max_value()))
+
+// A square of four. The seed holds an arm on each of two sides, and the corner needs both arms.
+pub fn square() -> Design {
+  Design {
+    tiles: [
+      TileType { name: "seed", north: "up", east: "along" },
+      TileType { name: "post", south: "up", east: "a" },
+      TileType { name: "sill", west: "along", north: "b" },
+      TileType { name: "corner", west: "a", south: "b" },
+    ],
+    strengths: Map.of_pairs([("up", 2), ("along", 2), ("a", 1), ("b", 1)]),
+    threshold: 2,
+    seed: Map.of_pairs([(Site(0, 0), "seed")]),
+    boundary: Boundary(Site(-5, -5), Site(5, 5)),
+  }
+}
+
+// One tile that sticks to itself on every side, and so fills any boundary.
+pub fn flood(seed: Site, boundary: Boundary) -> Design {
+  Design {
+    tiles: [TileType { name: "water", north: "wet", east: "wet", south: "wet", west: "wet" }],
+    strengths: Map.of_pairs([("wet", 1)]),
+    threshold: 1,
+    seed: Map.of_pairs([(seed, "water")]),
+    boundary,
+  }
+}
+
+// The 2 by 2 rectangle, with a twin that races the filler for (1, 1).
+pub fn twins() -> Design {
+  var design = tiles.rectangle(2, 2)
+  filler = design.tiles.first_where(tile => tile.name == "filler") else panic("there's no filler")
+  design.tiles.push(TileType { ..filler, name: "twin" })
+  design
+}
+
+// In the next four designs, a rival would fit at a great many sites, but can't come.
 
 // X would fit under each D, but D needs that A first. The row of W grows the other way.
 //   DCDCDC
@@ -70,12 +109,12 @@ pub fn rectangle_with_decoy(width: Int, height: Int) -> Design {
   design
 }
 
-// Adds a seed tile just east of the far corner, with this glue toward it.
-pub fn with_post(take design: Design, take glue: Text?) -> Design {
-  post = Site(design.boundary.north_east.x + 1, design.boundary.north_east.y)
+// Adds a seed tile just east of a row, with this glue toward it. The default is the top row.
+pub fn with_post(take design: Design, take glue: Text?, row: Int? = none) -> Design {
+  post = Site(design.boundary.north_east.x + 1, row else design.boundary.north_east.y)
   design.tiles.push(TileType { name: "post", west: glue })
   design.seed[post] = "post"
-  design.boundary.north_east = post
+  design.boundary.north_east.x = post.x
   design
 }
 

@@ -1,35 +1,6 @@
-// Small designs and checks that several tests share.
+// Checks that several tests share.
 
-import tiles {
-  Assembly, Attachment, Boundary, Contest, Design, Ending, Limit, Placement, Site, TileType,
-}
-
-// A square of four. The seed holds an arm on each of two sides, and the corner needs both arms.
-pub fn square() -> Design {
-  Design {
-    tiles: [
-      TileType { name: "seed", north: "up", east: "along" },
-      TileType { name: "post", south: "up", east: "a" },
-      TileType { name: "sill", west: "along", north: "b" },
-      TileType { name: "corner", west: "a", south: "b" },
-    ],
-    strengths: Map.of_pairs([("up", 2), ("along", 2), ("a", 1), ("b", 1)]),
-    threshold: 2,
-    seed: Map.of_pairs([(Site(0, 0), "seed")]),
-    boundary: Boundary(Site(-5, -5), Site(5, 5)),
-  }
-}
-
-// One tile that sticks to itself on every side, and so fills any boundary.
-pub fn flood(seed: Site, boundary: Boundary) -> Design {
-  Design {
-    tiles: [TileType { name: "water", north: "wet", east: "wet", south: "wet", west: "wet" }],
-    strengths: Map.of_pairs([("wet", 1)]),
-    threshold: 1,
-    seed: Map.of_pairs([(seed, "water")]),
-    boundary,
-  }
-}
+import tiles { Assembly, Attachment, Contest, Design, Ending, Limit, Placement, Site }
 
 // Expects a trace's tiles alone, taken in its order, to attach again with the same supporters.
 pub fn check_regrows(design: Design, trace: [Placement]) {
@@ -42,12 +13,12 @@ pub fn check_regrows(design: Design, trace: [Placement]) {
   }
 }
 
-pub fn ending_of(assembly: Assembly, limit: Limit? = none) -> Ending {
+pub fn expect_ending(assembly: Assembly, limit: Limit? = none) -> Ending {
   :one_ending(ending) = assembly.verdict(limit) else panic("the verdict isn't one ending")
   ending
 }
 
-pub fn contest_of(assembly: Assembly, limit: Limit? = none) -> Contest {
+pub fn expect_contest(assembly: Assembly, limit: Limit? = none) -> Contest {
   :several_endings(contest) =
     assembly.verdict(limit) else panic("the verdict isn't several endings")
   contest
