@@ -3,48 +3,7 @@
 import random
 import tiles { Assembly, Boundary, CutOff, Design, Ending, Site, TileType }
 import ./checks { check_contest, expect_contest, expect_ending }
-import ./designs { disguised, rectangle_with_decoy }
-
-type Structure = Map<Site, Text>
-
-// The sites of a boundary, by rows from south to north.
-fn sites_of(boundary: Boundary) -> List<Site> {
-  var sites = List<Site>()
-  for y in boundary.south_west.y..=boundary.north_east.y {
-    for x in boundary.south_west.x..=boundary.north_east.x { sites.push(Site(x, y)) }
-  }
-
-  sites
-}
-
-fn widened(boundary: Boundary) -> Boundary {
-  (low, high) = (boundary.south_west, boundary.north_east)
-  Boundary(Site(low.x - 1, low.y - 1), Site(high.x + 1, high.y + 1))
-}
-
-fn type_at(design: Design, structure: Structure, x: Int, y: Int) -> read TileType? {
-  name = try structure.get(Site(x, y))
-  design.tiles.first_where(tile => tile.name == name)
-}
-
-fn bond(design: Design, own: Text?, other: Text?) -> Int {
-  if own is some(glue) and own == other { design.strengths[glue] } else { 0 }
-}
-
-// The types that fit among a site's neighbors, whether or not it's empty or inside the boundary.
-fn fitting(design: Design, structure: Structure, site: Site) -> List<Text> {
-  north = type_at(design, structure, site.x, site.y + 1)?.south
-  east = type_at(design, structure, site.x + 1, site.y)?.west
-  south = type_at(design, structure, site.x, site.y - 1)?.north
-  west = type_at(design, structure, site.x - 1, site.y)?.east
-  design.tiles.filter_map(tile => {
-    strength = bond(design, tile.north, north)
-      + bond(design, tile.east, east)
-      + bond(design, tile.south, south)
-      + bond(design, tile.west, west)
-    if strength >= design.threshold { some(copy tile.name) } else { none }
-  })
-}
+import ./plain_rules { Structure, fitting, sites_of, widened }
 
 // Returns the finished structures that can grow from this one, though it stops at two.
 fn endings(design: Design, start: Structure) -> List<Structure> {
@@ -201,55 +160,4 @@ test "the random designs reach every kind of verdict" {
 test "verdicts of every kind agree with the model after the boundary moves" {
   cases = List.filled_by(1000, random_seed => judge_both_after_move(random_seed))
   for wanted in Case.all { expect cases.count(found => found == wanted) >= 10 }
-}
-
-// Grows all that it can while one site stays empty, and says whether several types then fit there.
-fn is_contested_last(design: Design, held_back: Site) -> Bool {
-  var structure = copy design.seed, pending = sites_of(design.boundary)
-  while pending.pop() is some(site) {
-    if site == held_back or structure.has(site) or not design.boundary.contains(site) { continue }
-    [name, ..] = fitting(design, structure, site) else continue
-    structure[site] = name
-    pending += sites_of(widened(Boundary(site, site)))
-  }
-
-  not structure.has(held_back) and fitting(design, structure, held_back).size > 1
-}
-
-// A rectangle with a decoy, and up to three posts anywhere along its north and east sides.
-fn random_posts(edit rng: random.Rng) -> Design {
-  (width, height) = (4 + rng.below(8), 4 + rng.below(8))
-  var design = rectangle_with_decoy(width, height)
-  design.boundary.north_east = Site(width, height)
-  design.tiles += [
-    TileType { name: "north", south: "fill" },
-    TileType { name: "east", west: "fill" },
-  ]
-  for _ in 0..=rng.below(2) * rng.below(3) {
-    if rng.below(2) == 0 {
-      design.seed[Site(rng.below(width), height)] = "north"
-    } else {
-      design.seed[Site(width, rng.below(height))] = "east"
-    }
-  }
-
-  disguised(design, rng.below(8))
-}
-
-// These are too large to try every order, and large enough that a search has to widen.
-test "fields with posts have a contest just if holding back some site shows one" {
-  var contests = 0
-  for random_seed in 0..150 {
-    var rng = random.new(random_seed)
-    design = random_posts(edit rng)
-    assembly = Assembly(design, random_seed)
-    if sites_of(design.boundary).any(site => is_contested_last(design, site)) {
-      check_contest(assembly, expect_contest(assembly))
-      contests += 1
-    } else {
-      expect assembly.verdict() is :one_ending(_)
-    }
-  }
-
-  expect 20 <= contests <= 130
 }
