@@ -4,8 +4,8 @@ import ./src/assembly { board_of }
 import ./src/board { Board, keeps_its_design, only_grew }
 import ./src/counter { shows_count }
 import ./src/design { has_type }
-import ./src/orders { grew_from, heads_for }
-import ./src/plan { agree, always_agrees, builds, is_clean }
+import ./src/proofs/orders { grew_from, heads_for }
+import ./src/proofs/plan { agree, always_agrees, builds, is_clean }
 import ./src/recipe { is_after, replays_from, takes }
 import ./tiles { Assembly, Boundary, Design, Limit, Side, Site }
 

@@ -6,7 +6,7 @@ import random
 import ./board { Board, TileLeftOutside, adds_one, glue_at, glues_around, keeps_tiles }
 import ./design { Design, DesignError, TileType, has_type }
 import ./grid { Boundary, Side, Site, area_is_enough, is_across }
-import ./orders {
+import ./proofs/orders {
   attracts, can_outgrow, carries_further, carries_on, every_order_ends_alike, had_race,
   is_only_ending, safe_means_no_race, stops_by_itself,
 }

@@ -3,7 +3,6 @@
 
 import ./design { Design, DesignError }
 import ./grid { Boundary, Side, Site }
-import ./orders { bond_among, sticks }
 import ./tile_set { Facing, TileSet, is_increasing }
 
 // The seed's tiles have step 0, and the others count from 1 in the order in which they attached.
@@ -194,6 +193,45 @@ pub spec fn glue_at(
   there = try placed.get(try site)
   tile = try tile_set.types.get(there.tile)
   if there.step <= step { tile.glue(side) } else { none }
+}
+
+// The bond that a type at a site would make with the board's tile on one side.
+pub spec fn bond_at(board: Board, tile: Int, site: Site, side: Side) -> Int {
+  opaque
+
+  claim result >= 0
+
+  set = board.tile_set
+  own = set.types.get(tile) else return 0
+  set.matching_strength(
+    own.glue(side),
+    glue_at(set, board.placed, site.neighbor(side), side.opposite(), board.steps),
+  )
+}
+
+// The same, if just some of the board's tiles were there.
+pub spec fn bond_among(
+  board: Board,
+  tile: Int,
+  site: Site,
+  side: Side,
+  is_there: fn(Site) -> Bool,
+) -> Int {
+  if site.neighbor(side) is some(neighbor) and is_there(neighbor) {
+    bond_at(board, tile, site, side)
+  } else {
+    0
+  }
+}
+
+// Whether a type would stick at a site if just some of the board's tiles were there.
+pub spec fn sticks(board: Board, tile: Int, site: Site, is_there: fn(Site) -> Bool) -> Bool {
+  0 <= tile < board.tile_set.types.size
+    and bond_among(board, tile, site, :north, is_there)
+        + bond_among(board, tile, site, :east, is_there)
+        + bond_among(board, tile, site, :south, is_there)
+        + bond_among(board, tile, site, :west, is_there)
+      >= board.tile_set.threshold
 }
 
 // Whether the board has a design's rules, and its seed and nothing else.

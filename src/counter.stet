@@ -9,7 +9,7 @@ part proofs/counter
 import ./board { Board }
 import ./design { Design, TileType }
 import ./grid { Boundary, Side, Site }
-import ./plan {
+import ./proofs/plan {
   Slot, agree, always_agrees, builds, earlier_slot, edges_match, growth_follows, is_forced,
   needs_all, offered, offered_total,
 }

@@ -2,9 +2,9 @@
 
 part proofs/recipe, proofs/spare
 
-import ./board { Board, only_grew }
+import ./board { Board, only_grew, sticks }
 import ./grid { Side, Site }
-import ./orders { had, is_contested, more_never_hurts, sticks, sticks_alike, tile_of }
+import ./proofs/orders { had, is_contested, more_never_hurts, sticks_alike, tile_of }
 import ./rivals { Detour, is_detour }
 
 // Attaching the recipe's tiles by hand, in order, leaves the site empty with a race to be run.

@@ -5,7 +5,7 @@ part proofs/rectangle
 import ./board { Board }
 import ./design { Design, TileType }
 import ./grid { Boundary, Side, Site }
-import ./plan {
+import ./proofs/plan {
   Slot, agree, always_agrees, builds, edges_match, growth_follows, is_forced, needs_all, offered,
 }
 import ./tile_set { TileSet }

@@ -3,8 +3,8 @@
 // A Board's own claims say that each of its tiles stuck when it attached. So "every order of
 // growth" is every Board that has the start's tiles and no other seed.
 
-import ./board { Board, adds_one, glue_at, glues_around, only_grew }
-import ./grid { Side, Site }
+import ../board { Board, adds_one, bond_among, glue_at, glues_around, only_grew, sticks }
+import ../grid { Side, Site }
 
 // Whether a board could have grown from the start's tiles, inside whatever boundary it has.
 pub spec fn grew_from(start: Board, other: Board) -> Bool {
@@ -80,44 +80,6 @@ pub spec fn had(board: Board, site: Site, step: Int) -> Bool {
 // The type of the tile at a site, or -1.
 pub spec fn tile_of(board: Board, site: Site) -> Int {
   if board.placed.get(site) is some(entry) { entry.tile } else { -1 }
-}
-
-// The bond that a type at a site would make with the board's tile on one side.
-pub spec fn bond_at(board: Board, tile: Int, site: Site, side: Side) -> Int {
-  opaque
-
-  claim result >= 0
-
-  set = board.tile_set
-  own = set.types.get(tile) else return 0
-  set.matching_strength(
-    own.glue(side),
-    glue_at(set, board.placed, site.neighbor(side), side.opposite(), board.steps),
-  )
-}
-
-pub spec fn bond_among(
-  board: Board,
-  tile: Int,
-  site: Site,
-  side: Side,
-  is_there: fn(Site) -> Bool,
-) -> Int {
-  if site.neighbor(side) is some(neighbor) and is_there(neighbor) {
-    bond_at(board, tile, site, side)
-  } else {
-    0
-  }
-}
-
-// Whether a type would stick at a site if just some of the board's tiles were there.
-pub spec fn sticks(board: Board, tile: Int, site: Site, is_there: fn(Site) -> Bool) -> Bool {
-  0 <= tile < board.tile_set.types.size
-    and bond_among(board, tile, site, :north, is_there)
-        + bond_among(board, tile, site, :east, is_there)
-        + bond_among(board, tile, site, :south, is_there)
-        + bond_among(board, tile, site, :west, is_there)
-      >= board.tile_set.threshold
 }
 
 pub spec fn is_contested(board: Board, site: Site, is_there: fn(Site) -> Bool) -> Bool {

@@ -4,10 +4,10 @@
 // rank let just that type stick, and it can't do without any of them, then every tile waits for
 // those neighbors, and so growth follows the plan.
 
-import ./board { Board, glue_at }
-import ./design { Design, TileType }
-import ./grid { Boundary, Side, Site }
-import ./tile_set { TileSet }
+import ../board { Board, glue_at }
+import ../design { Design, TileType }
+import ../grid { Boundary, Side, Site }
+import ../tile_set { TileSet }
 
 pub spec data Slot { tile: Int, rank: Int }
 
