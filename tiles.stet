@@ -20,6 +20,7 @@ pub type Design = design.Design
 pub type DesignError = design.DesignError
 
 pub type Assembly = assembly.Assembly
+pub type Limit = assembly.Limit
 pub type AttachError = assembly.AttachError
 pub type TileLeftOutside = board.TileLeftOutside
 pub type Placement = assembly.Placement
@@ -28,7 +29,6 @@ pub type Race = assembly.Race
 pub type Mismatch = assembly.Mismatch
 
 pub type Verdict = assembly.Verdict
-pub type Limit = assembly.Limit
 pub type Ending = assembly.Ending
 pub type CutOff = assembly.CutOff
 pub type Contest = recipe.Contest

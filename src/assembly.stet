@@ -3,12 +3,12 @@
 part cut_off, mismatches, picture, races, support, verdict
 
 import random
-import ./board { Board, TileLeftOutside, adds_one, glue_at, glues_around, keeps_tiles }
+import ./board { Board, TileLeftOutside, adds_one, attracts, glue_at, glues_around, keeps_tiles }
 import ./design { Design, DesignError, TileType, has_type }
 import ./grid { Boundary, Side, Site, area_is_enough, is_across }
 import ./proofs/orders {
-  attracts, can_outgrow, carries_further, carries_on, every_order_ends_alike, had_race,
-  is_only_ending, safe_means_no_race, stops_by_itself,
+  can_outgrow, carries_further, carries_on, every_order_ends_alike, had_race, is_only_ending,
+  safe_means_no_race, stops_by_itself,
 }
 import ./recipe { Contest, contest_of, has_nothing_to_spare, replays_from }
 import ./rivals { find_detour }
@@ -19,6 +19,9 @@ pub type Assembly { board: Board, open: Set<Site>, rng: random.Rng }
   // No tile ever moves, changes or leaves.
   claim every method { keeps_tiles(old @board, @board) }
   claim every method except [move_boundary] { @board.boundary == (old @board).boundary }
+
+// The most tiles that a call may add to those in place: grow_by's count, or a verdict's limit.
+pub type Limit = Int where it >= 0
 
 pub type AttachError = unknown_tile | outside_boundary | occupied | too_weak
 
@@ -42,32 +45,8 @@ pub fn Assembly.new(design: Design, random_seed: Int = 0) -> Assembly fails Desi
   claim if succeeds { result.board.is_start_of(design) }
 
   board = Board(design)
-  open = find_open(board)
+  open = board.open_sites()
   Assembly { board, open, rng: random.new(random_seed) }
-}
-
-// Looks only next to tiles, so the boundary's size costs nothing.
-fn find_open(board: Board) -> Set<Site> {
-  claim every site: Site { result.has(site) == board.is_open(site) }
-
-  var open = Set<Site>()
-  for filled, _ in board.placed {
-    invariant every site in open { board.is_open(site) }
-    invariant every done: Site {
-      every site: Site {
-        if board.placed.has(done)
-            and not _rest.has(done)
-            and done.touches(site)
-            and board.is_open(site) {
-          open.has(site)
-        }
-      }
-    }
-
-    refresh_around(edit open, board, filled)
-  }
-
-  open
 }
 
 // Returns the number of tiles, including the seed's.
@@ -219,7 +198,7 @@ pub fn Assembly.move_boundary(edit self, boundary: Boundary) fails TileLeftOutsi
   if boundary == @board.boundary { return }
 
   // The tiles stay as they are, so a site can only open if the old boundary kept it out.
-  kept_out = sites_just_outside(@board)
+  kept_out = @board.sites_just_outside()
   @board.move_boundary(boundary)
   @open.retain(site => boundary.contains(site))
   opened = kept_out.filter(site => @board.accepts_any(site))

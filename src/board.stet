@@ -114,6 +114,52 @@ pub fn Board.accepts_any(self, site: Site) -> Bool {
   @is_vacant(site) and @tile_set.any_sticks(@facing(site, @steps))
 }
 
+pub fn Board.open_sites(self) -> Set<Site> {
+  claim every site: Site { result.has(site) == @is_open(site) }
+
+  @sites_beside_tiles(site => @accepts_any(site))
+}
+
+// Returns the sites that touch a tile from outside the boundary. No other site out there could
+// accept one.
+pub fn Board.sites_just_outside(self) -> Set<Site> {
+  claim every site in result { not @boundary.contains(site) }
+  claim every site: Site {
+    if attracts(self, site) and not @boundary.contains(site) { result.has(site) }
+  }
+
+  @sites_beside_tiles(site => not @boundary.contains(site))
+}
+
+// Returns the wanted sites among those that touch a tile, so the boundary's size costs nothing.
+// Their order decides what a random seed grows.
+fn Board.sites_beside_tiles(self, is_wanted: pure fn(Site) -> Bool) -> Set<Site> {
+  claim every site in result { is_wanted(site) }
+  claim every filled, _ in @placed {
+    every site: Site {
+      if filled.touches(site) and is_wanted(site) { result.has(site) }
+    }
+  }
+
+  var found = Set<Site>()
+  for filled, _ in @placed {
+    invariant every site in found { is_wanted(site) }
+    invariant every done: Site {
+      every site: Site {
+        if @placed.has(done) and not _rest.has(done) and done.touches(site) and is_wanted(site) {
+          found.has(site)
+        }
+      }
+    }
+
+    for side in Side.all {
+      if filled.neighbor(side) is some(site) and is_wanted(site) { found.add(site) }
+    }
+  }
+
+  found
+}
+
 pub fn Board.place(edit self, site: Site, tile: Size) {
   proved require @accepts(site, tile)
   claim @steps == old @steps + 1 and @placed.get(site) == Placed { tile, step: @steps }
@@ -162,6 +208,17 @@ pub spec fn Board.accepts(self, site: Site, tile: Size) -> Bool {
 
 pub spec fn Board.is_open(self, site: Site) -> Bool {
   any tile: Size { @accepts(site, tile) }
+}
+
+// Whether some type would stick at a site, if it were empty and there were no boundary.
+pub spec fn attracts(board: Board, site: Site) -> Bool {
+  opaque
+  any tile in board.tile_set.types {
+    board.tile_set.reaches_threshold(
+      tile,
+      glues_around(board.tile_set, board.placed, site, board.steps),
+    )
+  }
 }
 
 // The glues that faced a site just before it was filled.

@@ -12,7 +12,7 @@ pub data CutOff {
 fn Assembly.cut_off(self) -> List<CutOff> {
   claim @are_cut_off(result)
 
-  var found = sites_just_outside(@board).filter_map(site => @cut_off_at(site))
+  var found = @board.sites_just_outside().filter_map(site => @cut_off_at(site))
   prove every site: Site {
     found.any(cut => cut.site == site)
       == (attracts(@board, site) and not @board.boundary.contains(site))
@@ -30,30 +30,6 @@ fn Assembly.cut_off_at(self, site: Site) -> CutOff? {
   tiles = @board.tile_set.qualifying(@board.facing(site, @board.steps))
   if tiles.is_empty() { return none }
   CutOff { site, qualifying: @board.tile_set.names_of(tiles) }
-}
-
-// Looks only next to tiles, so the boundary's size costs nothing.
-fn sites_just_outside(board: Board) -> Set<Site> {
-  claim every site in result { not board.boundary.contains(site) }
-  claim every site: Site {
-    if attracts(board, site) and not board.boundary.contains(site) { result.has(site) }
-  }
-
-  var outside = Set<Site>()
-  for filled, _ in board.placed {
-    invariant every site in outside { not board.boundary.contains(site) }
-    invariant every done: Site {
-      every site: Site {
-        if board.placed.has(done) and not _rest.has(done) and done.touches(site) {
-          board.boundary.contains(site) or outside.has(site)
-        }
-      }
-    }
-
-    outside.extend(filled.neighbors().filter(site => not board.boundary.contains(site)))
-  }
-
-  outside
 }
 
 // Whether a list has just the sites outside the boundary that attract a tile, once each, by rows.

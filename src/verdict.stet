@@ -9,9 +9,6 @@ pub data Ending {
   cut_off: List<CutOff>,  // With none, the design stops by itself.
 }
 
-// A number of tiles beyond those in place.
-pub type Limit = Int where it >= 0
-
 // Judges every order of growth from here, and takes the tiles in place as given. It's undecided
 // only if some order adds more tiles than the limit. With no limit, a design that never stops by
 // itself may fill its boundary, so give one if that may be too large.

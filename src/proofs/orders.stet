@@ -3,7 +3,7 @@
 // A Board's own claims say that each of its tiles stuck when it attached. So "every order of
 // growth" is every Board that has the start's tiles and no other seed.
 
-import ../board { Board, adds_one, bond_among, glue_at, glues_around, only_grew, sticks }
+import ../board { Board, adds_one, attracts, bond_among, glue_at, glues_around, only_grew, sticks }
 import ../grid { Side, Site }
 
 // Whether a board could have grown from the start's tiles, inside whatever boundary it has.
@@ -167,17 +167,6 @@ pub proof fn stuck(start: Board, board: Board, other: Board, site: Site) {
   )
 
   sticks_alike(board, other, other.placed[site].step - 1, site, tile_of(other, site))
-}
-
-// Whether some type would stick at a site, if it were empty and there were no boundary.
-pub spec fn attracts(board: Board, site: Site) -> Bool {
-  opaque
-  any tile in board.tile_set.types {
-    board.tile_set.reaches_threshold(
-      tile,
-      glues_around(board.tile_set, board.placed, site, board.steps),
-    )
-  }
 }
 
 pub spec fn had_race(start: Board, board: Board) -> Bool {
