@@ -226,6 +226,13 @@ pub spec fn Board.faced(self, site: Site) -> Facing {
   glues_around(@tile_set, @placed, site, (@placed.get(site)?.step else 0) - 1)
 }
 
+// Whether no other type qualified as a site was filled.
+pub spec fn admits_only(board: Board, site: Site, only: Int) -> Bool {
+  every id, tile in board.tile_set.types {
+    if board.tile_set.reaches_threshold(tile, board.faced(site)) { id == only }
+  }
+}
+
 pub spec fn glues_around(
   tile_set: TileSet,
   placed: Map<Site, Placed>,

@@ -3,7 +3,9 @@
 // A Board's own claims say that each of its tiles stuck when it attached. So "every order of
 // growth" is every Board that has the start's tiles and no other seed.
 
-import ../board { Board, adds_one, attracts, bond_among, glue_at, glues_around, only_grew, sticks }
+import ../board {
+  Board, adds_one, admits_only, attracts, bond_among, glue_at, glues_around, only_grew, sticks,
+}
 import ../grid { Side, Site }
 
 // Whether a board could have grown from the start's tiles, inside whatever boundary it has.
@@ -106,13 +108,6 @@ pub spec fn is_safe(start: Board, board: Board, site: Site) -> Bool {
     if other.placed.get(site) is some(entry) and follows(start, board, other, entry.step - 1) {
       admits_only(other, site, tile_of(board, site))
     }
-  }
-}
-
-// Whether no other type qualified as a site was filled.
-pub spec fn admits_only(board: Board, site: Site, only: Int) -> Bool {
-  every id, tile in board.tile_set.types {
-    if board.tile_set.reaches_threshold(tile, board.faced(site)) { id == only }
   }
 }
 

@@ -4,7 +4,7 @@
 // rank let just that type stick, and it can't do without any of them, then every tile waits for
 // those neighbors, and so growth follows the plan.
 
-import ../board { Board, glue_at }
+import ../board { Board, admits_only, glue_at }
 import ../design { Design, TileType }
 import ../grid { Boundary, Side, Site }
 import ../tile_set { TileSet }
@@ -90,13 +90,6 @@ spec fn is_on_plan(board: Board, plan: fn(Site) -> Slot?, site: Site) -> Bool {
   }
 }
 
-// Whether nothing but the planned type could have stuck when a site was filled.
-pub spec fn had_no_rival(board: Board, plan: fn(Site) -> Slot?, site: Site) -> Bool {
-  every id, tile in board.tile_set.types {
-    if board.tile_set.reaches_threshold(tile, board.faced(site)) { plan(site)?.tile == id }
-  }
-}
-
 // By induction on the step: the tiles that were already next to a site follow the plan, so they're
 // among its earlier neighbors, and offer it no more than the plan does.
 proof fn tile_follows(board: Board, plan: fn(Site) -> Slot?, seed: Site, site: Site) {
@@ -104,7 +97,7 @@ proof fn tile_follows(board: Board, plan: fn(Site) -> Slot?, seed: Site, site: S
     starts_plan(board, plan, seed),
     board.placed.has(site)
   decreases board.placed[site].step
-  claim is_on_plan(board, plan, site) and had_no_rival(board, plan, site)
+  claim is_on_plan(board, plan, site) and admits_only(board, site, board.placed[site].tile)
 
   set = board.tile_set
   step = board.placed[site].step
@@ -131,7 +124,7 @@ proof fn tile_follows(board: Board, plan: fn(Site) -> Slot?, seed: Site, site: S
       }
     }
 
-    prove had_no_rival(board, plan, site)
+    prove admits_only(board, site, plan(site)?.tile else -1)
     prove plan(site)?.tile == board.placed[site].tile
   }
 }
@@ -176,7 +169,7 @@ pub proof fn growth_follows(board: Board, plan: fn(Site) -> Slot?, seed: Site, s
   claim builds(board, shape)
 
   prove every site, entry in board.placed {
-    plan(site)?.tile == entry.tile and had_no_rival(board, plan, site)
+    plan(site)?.tile == entry.tile and admits_only(board, site, entry.tile)
   } by {
     tile_follows(board, plan, seed, site)
   }
@@ -244,12 +237,9 @@ pub spec fn agree(one: Board, other: Board) -> Bool {
 pub spec fn is_clean(board: Board, site: Site) -> Bool {
   entry = board.placed.get(site) else return true
   types = board.tile_set.types
-  (every id, tile in types {
-    if board.tile_set.reaches_threshold(tile, board.faced(site)) { id == entry.tile }
-  })
-    and every side: Side {
-      if site.neighbor(side) is some(neighbor) and board.placed.get(neighbor) is some(other) {
-        types[entry.tile].glue(side) == types[other.tile].glue(side.opposite())
-      }
+  admits_only(board, site, entry.tile) and every side: Side {
+    if site.neighbor(side) is some(neighbor) and board.placed.get(neighbor) is some(other) {
+      types[entry.tile].glue(side) == types[other.tile].glue(side.opposite())
     }
+  }
 }
