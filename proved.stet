@@ -1,10 +1,10 @@
 // The promises of generators, verdicts and moves, stated through the calls that a user makes.
 
 import ./src/assembly { board_of }
-import ./src/board { Board, keeps_its_design, only_grew }
+import ./src/board { Board, carries_on, grew_from, keeps_its_design }
 import ./src/counter { shows_count }
 import ./src/design { has_type }
-import ./src/proofs/orders { grew_from, heads_for }
+import ./src/proofs/orders { heads_for }
 import ./src/proofs/plan { agree, always_agrees, builds, is_clean }
 import ./src/recipe { is_after, replays_from, takes }
 import ./tiles { Assembly, Boundary, Design, Limit, Side, Site }
@@ -14,7 +14,7 @@ fn grow_with_room(design: Design, room: Boundary, random_seed: Int) -> Assembly 
   claim if design.is_valid() and every site, _ in design.seed { room.contains(site) } { succeeds }
   claim if succeeds {
     result.is_finished()
-      and board_of(result).has_grown_from(design)
+      and board_of(result).is_run_of(design)
       and board_of(result).boundary == room
   }
 
@@ -84,7 +84,7 @@ pub fn ending_comes_true(assembly: Assembly, by_hand: [tiles.Attachment], site: 
   :one_ending(ending) = assembly.verdict() else return true
   var grown = copy assembly
   for entry in by_hand {
-    invariant only_grew(board_of(assembly), board_of(grown))
+    invariant carries_on(board_of(assembly), board_of(grown))
 
     grown.attach(entry.site, entry.tile)
   }
@@ -151,7 +151,7 @@ pub data Stage { steps: Limit, boundary: Boundary }
 
 fn grow_in_stages(design: Design, stages: [Stage], random_seed: Int) -> Assembly {
   claim succeeds == design.is_valid()
-  claim if succeeds { board_of(result).has_grown_from(design) }
+  claim if succeeds { board_of(result).is_run_of(design) }
 
   var grown = Assembly(design, random_seed)
   for stage in stages {
@@ -174,7 +174,7 @@ fn ends_alike(
 ) -> Bool {
   proved require design.is_valid(), always_agrees(design)
   proved require every board: Board {
-    if board.has_grown_from(design) { builds(board, design.boundary) }
+    if board.is_run_of(design) { builds(board, design.boundary) }
   }
 
   proved require room.contains(design.boundary.south_west),

@@ -3,12 +3,15 @@
 part cut_off, mismatches, picture, races, support, verdict
 
 import random
-import ./board { Board, TileLeftOutside, adds_one, attracts, glue_at, glues_around, keeps_tiles }
+import ./board {
+  Board, TileLeftOutside, adds_one, admits_only, attracts, carries_on, glue_at, glues_around,
+  keeps_tiles,
+}
 import ./design { Design, DesignError, TileType, has_type }
 import ./grid { Boundary, Side, Site, area_is_enough, is_across }
 import ./proofs/orders {
-  can_outgrow, carries_further, carries_on, every_order_ends_alike, had_race, is_only_ending,
-  safe_means_no_race, stops_by_itself,
+  can_outgrow, every_order_ends_alike, had_race, is_only_ending, safe_means_no_race,
+  stops_by_itself, tile_of,
 }
 import ./recipe { Contest, contest_of, has_nothing_to_spare, replays_from }
 import ./rivals { find_detour }

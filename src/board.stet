@@ -1,6 +1,8 @@
 // The tiles that have been placed, and when. Since tiles never move, that is enough to work out
 // what any site was facing at any earlier step.
 
+part proofs/growth
+
 import ./design { Design, DesignError }
 import ./grid { Boundary, Side, Site }
 import ./tile_set { Facing, TileSet, is_increasing }
@@ -296,56 +298,4 @@ pub spec fn sticks(board: Board, tile: Int, site: Site, is_there: fn(Site) -> Bo
         + bond_among(board, tile, site, :south, is_there)
         + bond_among(board, tile, site, :west, is_there)
       >= board.tile_set.threshold
-}
-
-// Whether the board has a design's rules, and its seed and nothing else.
-pub spec fn Board.is_start_of(self, design: Design) -> Bool {
-  @tile_set.types == design.tiles
-    and @tile_set.strengths == design.strengths
-    and @tile_set.threshold == design.threshold
-    and @boundary == design.boundary
-    and @steps == 0
-    and (every site, _ in @placed { design.seed.has(site) })
-    and every site, name in design.seed {
-      @placed.get(site) is some(entry) and @tile_set.types[entry.tile].name == name
-    }
-}
-
-// Whether a board has a design's tiles, rules and seed, though perhaps another boundary.
-pub spec fn Board.has_grown_from(self, design: Design) -> Bool {
-  @tile_set.types == design.tiles
-    and @tile_set.strengths == design.strengths
-    and @tile_set.threshold == design.threshold
-    and (every site, entry in @placed { (entry.step == 0) == design.seed.has(site) })
-    and every site, name in design.seed {
-      @placed.get(site) is some(entry) and @tile_set.types[entry.tile].name == name
-    }
-}
-
-// However an assembly is grown, its board has grown from its design.
-pub proof fn keeps_its_design(design: Design, before: Board, after: Board) {
-  require before.is_start_of(design) or before.has_grown_from(design)
-  require keeps_tiles(before, after)
-  claim after.has_grown_from(design)
-}
-
-// Whether a board has gained a tile at this site, as its latest step, and no other.
-pub spec fn adds_one(before: Board, after: Board, site: Site) -> Bool {
-  not before.placed.has(site)
-    and after.placed.get(site)?.step == before.steps + 1
-    and after.steps == before.steps + 1
-    and after.placed.size == before.placed.size + 1
-    and every other: Site {
-      other == site or after.placed.get(other) == before.placed.get(other)
-    }
-}
-
-pub spec fn only_grew(before: Board, after: Board) -> Bool {
-  keeps_tiles(before, after) and after.boundary == before.boundary
-}
-
-pub spec fn keeps_tiles(before: Board, after: Board) -> Bool {
-  identical(after.tile_set, before.tile_set)
-    and (every site, entry in before.placed { after.placed.get(site) == entry })
-    and every site, entry in after.placed { entry.step > 0 or before.placed.has(site) }
 }

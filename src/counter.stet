@@ -62,7 +62,7 @@ pub fn design(bits: Int, start: Int) -> Design {
   // It counts in any order of growth, and inside any boundary.
   claim if succeeds {
     every board: Board {
-      if board.has_grown_from(result) {
+      if board.is_run_of(result) {
         builds(board, result.boundary) and shows_count(board, bits, start)
       }
     }

@@ -2,7 +2,7 @@
 
 part proofs/recipe, proofs/spare
 
-import ./board { Board, only_grew, sticks }
+import ./board { Board, carries_on, sticks }
 import ./grid { Side, Site }
 import ./proofs/orders { had, is_contested, more_never_hurts, sticks_alike, tile_of }
 import ./rivals { Detour, is_detour }
@@ -17,7 +17,7 @@ pub data Contest {
 pub data Attachment { site: Site, tile: Text }
 
 pub fn contest_of(start: Board, board: Board, detour: Detour) -> Contest {
-  proved require only_grew(start, board), is_detour(start, board, detour.site, detour.order)
+  proved require carries_on(start, board), is_detour(start, board, detour.site, detour.order)
   claim replays_from(start, result) and has_nothing_to_spare(start, result)
 
   order = trim(start, board, detour)
@@ -133,7 +133,7 @@ pub spec fn replays_from(start: Board, contest: Contest) -> Bool {
 // Whether a board has the start's tiles and a recipe's, and no others.
 pub spec fn is_after(start: Board, recipe: [Attachment], board: Board) -> Bool {
   opaque
-  only_grew(start, board)
+  carries_on(start, board)
     and (every site: Site {
       board.placed.has(site) == (start.placed.has(site) or recipe.any(entry => entry.site == site))
     })

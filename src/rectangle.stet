@@ -27,7 +27,7 @@ pub fn design(width: Int, height: Int) -> Design {
   // It builds the rectangle in any order of growth, and inside any boundary.
   claim if succeeds {
     every board: Board {
-      if board.has_grown_from(result) { builds(board, result.boundary) }
+      if board.is_run_of(result) { builds(board, result.boundary) }
     }
   } by {
     grows_as_planned(result, width, height, board)

@@ -6,11 +6,10 @@
 
 part proofs/detours, proofs/rivals
 
-import ./board { Board, admits_only, bond_among, bond_at, sticks }
+import ./board { Board, admits_only, bond_among, bond_at, carries_on, start_comes_first, sticks }
 import ./grid { Side, Site }
 import ./proofs/orders {
-  carries_on, follows, had, is_all_safe, is_contested, is_safe, more_never_hurts, start_comes_first,
-  sticks_alike, stuck, tile_of,
+  follows, had, is_all_safe, is_contested, is_safe, more_never_hurts, sticks_alike, stuck, tile_of,
 }
 
 // Attaching the board's tiles at these sites, in this order, leaves `site` empty and contested.

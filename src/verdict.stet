@@ -59,12 +59,15 @@ fn Assembly.grow_until_race(edit self, limit: Limit?) {
 
   given = @tile_count()
   while limit != @tile_count() - given {
+    invariant carries_on(old @board, @board)
     decreases @board.boundary.area() - @board.placed.size
 
-    spec before = @board
     site = @step() else return
-    proof carries_further(old @board, before, @board, site)
+    prove not (old @board).placed.has(site)
     proof area_is_enough(@board.boundary, @board.placed.keys())
-    if @race_at(site) is not none { return }
+    if @race_at(site) is not none {
+      prove not admits_only(@board, site, tile_of(@board, site))
+      return
+    }
   }
 }

@@ -293,7 +293,7 @@ proof fn later_row_is_settled(set: TileSet, bits: Int, start: Int, site: Site) {
 }
 
 proof fn grows_as_planned(design: Design, bits: Int, start: Int, board: Board) {
-  require is_counter_design(design, bits, start), board.has_grown_from(design)
+  require is_counter_design(design, bits, start), board.is_run_of(design)
   claim every site, entry in board.placed { slot_at(site, bits, start)?.tile == entry.tile }
   claim builds(board, design.boundary) and shows_count(board, bits, start)
 
@@ -325,7 +325,7 @@ proof fn runs_agree(design: Design, bits: Int, start: Int) {
 
   prove every one: Board {
     every other: Board {
-      if one.has_grown_from(design) and other.has_grown_from(design) { agree(one, other) }
+      if one.is_run_of(design) and other.is_run_of(design) { agree(one, other) }
     }
   } by {
     grows_as_planned(design, bits, start, one)

@@ -129,6 +129,7 @@ proof fn sticks_again(start: Board, board: Board, at: Int, is_there: fn(Site) ->
   claim sticks(board, tile_of(board, board.placed.key_at(at)), board.placed.key_at(at), is_there)
 
   site = board.placed.key_at(at)
+  start_comes_first(start, board)
   stuck(start, board, board, site)
   prove every other: Site {
     if had(board, other, board.placed[site].step - 1) { is_there(other) }

@@ -4,20 +4,10 @@
 // growth" is every Board that has the start's tiles and no other seed.
 
 import ../board {
-  Board, adds_one, admits_only, attracts, bond_among, glue_at, glues_around, only_grew, sticks,
+  Board, admits_only, attracts, bond_among, carries_on, glue_at, glues_around, grew_from,
+  is_part_of, start_comes_first, sticks,
 }
 import ../grid { Side, Site }
-
-// Whether a board could have grown from the start's tiles, inside whatever boundary it has.
-pub spec fn grew_from(start: Board, other: Board) -> Bool {
-  identical(other.tile_set, start.tile_set)
-    and is_part_of(start, other)
-    and every site, entry in other.placed { entry.step > 0 or start.placed.has(site) }
-}
-
-pub spec fn is_part_of(part: Board, whole: Board) -> Bool {
-  every site, entry in part.placed { whole.placed.get(site)?.tile == entry.tile }
-}
 
 // Whether a board has no tile but the ending's, and has all of them if it's finished.
 pub spec fn heads_for(other: Board, ending: Board) -> Bool {
@@ -51,26 +41,6 @@ pub spec fn can_outgrow(start: Board, count: Int) -> Bool {
     carries_on(start, other)
       and other.placed.size == start.placed.size + count
       and any site: Site { other.is_open(site) }
-  }
-}
-
-// Whether a board is the start with more tiles after it.
-pub spec fn carries_on(start: Board, board: Board) -> Bool {
-  only_grew(start, board)
-    and board.placed.size - start.placed.size == board.steps - start.steps
-    and board.steps >= start.steps
-    and every site, entry in board.placed { start.placed.has(site) == (entry.step <= start.steps) }
-}
-
-pub proof fn carries_further(start: Board, before: Board, after: Board, site: Site) {
-  require carries_on(start, before), only_grew(before, after), adds_one(before, after, site)
-  claim carries_on(start, after)
-}
-
-pub proof fn start_comes_first(start: Board, board: Board) {
-  require carries_on(start, board)
-  claim every at in 0..board.placed.size {
-    start.placed.has(board.placed.key_at(at)) == (at < start.placed.size)
   }
 }
 

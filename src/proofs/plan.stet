@@ -222,7 +222,7 @@ pub spec fn builds(board: Board, shape: Boundary) -> Bool {
 pub spec fn always_agrees(design: Design) -> Bool {
   every one: Board {
     every other: Board {
-      if one.has_grown_from(design) and other.has_grown_from(design) { agree(one, other) }
+      if one.is_run_of(design) and other.is_run_of(design) { agree(one, other) }
     }
   }
 }

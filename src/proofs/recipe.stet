@@ -181,7 +181,7 @@ proof fn accepts_alike(
   other: Board,
   site: Site,
 ) {
-  require only_grew(start, board), spells(board, order, recipe), is_after(start, recipe, other)
+  require carries_on(start, board), spells(board, order, recipe), is_after(start, recipe, other)
   require board.placed.has(site), not start.placed.has(site), not order.has(site)
   claim identical(other.tile_set, board.tile_set)
   claim every tile: Size {
@@ -203,7 +203,7 @@ proof fn accepts_alike(
 }
 
 proof fn replays(start: Board, board: Board, order: [Site], contest: Contest) {
-  require only_grew(start, board), is_detour(start, board, contest.site, order)
+  require carries_on(start, board), is_detour(start, board, contest.site, order)
   require spells(board, order, contest.recipe), board.tile_set.is_in_order(contest.contenders)
   require every id, tile in board.tile_set.types {
     contest.contenders.has(tile.name)

@@ -96,7 +96,7 @@ proof fn site_is_sound(set: TileSet, width: Int, height: Int, site: Site) {
 }
 
 proof fn grows_as_planned(design: Design, width: Int, height: Int, board: Board) {
-  require is_rectangle_design(design, width, height), board.has_grown_from(design)
+  require is_rectangle_design(design, width, height), board.is_run_of(design)
   claim every site, entry in board.placed { slot_at(site, width, height)?.tile == entry.tile }
   claim builds(board, design.boundary)
 
@@ -117,7 +117,7 @@ proof fn runs_agree(design: Design, width: Int, height: Int) {
 
   prove every one: Board {
     every other: Board {
-      if one.has_grown_from(design) and other.has_grown_from(design) { agree(one, other) }
+      if one.is_run_of(design) and other.is_run_of(design) { agree(one, other) }
     }
   } by {
     grows_as_planned(design, width, height, one)

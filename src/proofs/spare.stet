@@ -117,7 +117,7 @@ proof fn breaks_at(
   left_out: Int,
   at: Int,
 ) {
-  require only_grew(start, board), is_detour(start, board, contest.site, order)
+  require carries_on(start, board), is_detour(start, board, contest.site, order)
   require spells(board, order, contest.recipe), 0 <= left_out < at <= order.size
   require not works_in_turn(start, board, contest.site, order, at, order[left_out])
 
@@ -168,7 +168,7 @@ proof fn breaks_at(
 }
 
 proof fn spares_nothing(start: Board, board: Board, order: [Site], contest: Contest) {
-  require only_grew(start, board), is_detour(start, board, contest.site, order)
+  require carries_on(start, board), is_detour(start, board, contest.site, order)
   require spells(board, order, contest.recipe), is_trimmed(start, board, contest.site, order)
   claim has_nothing_to_spare(start, contest)
 
