@@ -171,8 +171,7 @@ pub fn TileSet.qualifying(self, facing: Facing) -> List<Size> {
   claim is_increasing(result)
 
   var found = List<Size>()
-  offered = look_up_all(facing, @strengths)
-  grips = grips_of(offered, @threshold)
+  grips = @offered_grips(facing)
   for at, grip in grips {
     invariant every id: Size {
       found.has(id) == any done in grips[..at] { is_filed(@by_grip, done, id) }
@@ -181,32 +180,33 @@ pub fn TileSet.qualifying(self, facing: Facing) -> List<Size> {
     if @by_grip.get(grip) is some(ids) { found.extend(ids) }
   }
 
-  prove every id, tile in @types { found.has(id) == @reaches_threshold(tile, facing) } by {
-    prove (shared_strength(glues_of(tile, @strengths), offered) >= @threshold)
-      == @reaches_threshold(tile, facing)
-    sticks_by_a_grip(glues_of(tile, @strengths), offered, @threshold)
-  }
-
   found.sort()
   found.dedup()
   found
 }
 
-// Says whether some type would stick. Unlike listing them, it takes no longer if many would.
+// Says whether some type would stick. Unlike listing them, it takes no longer if many would. The
+// type given as `besides` doesn't count, so that a caller can ask whether a tile has a rival.
 pub fn TileSet.any_sticks(self, facing: Facing, besides: Size? = none) -> Bool {
   claim result == any id, other in @types { besides != id and @reaches_threshold(other, facing) }
 
-  offered = look_up_all(facing, @strengths)
-  grips = grips_of(offered, @threshold)
-  prove every id, other in @types {
-    @reaches_threshold(other, facing) == any grip in grips { is_filed(@by_grip, grip, id) }
+  grips = @offered_grips(facing)
+  grips.any(grip => @by_grip.get(grip) is some(ids) and ids.any(id => besides != id))
+}
+
+// Returns the grips among the glues that face a site. The types that would stick there are just
+// those that are filed under one of them.
+fn TileSet.offered_grips(self, facing: Facing) -> List<Glues> {
+  spec offered = look_up_all(facing, @strengths)
+  claim every id, tile in @types {
+    @reaches_threshold(tile, facing) == any grip in result { is_filed(@by_grip, grip, id) }
   } by {
-    prove (shared_strength(glues_of(other, @strengths), offered) >= @threshold)
-      == @reaches_threshold(other, facing)
-    sticks_by_a_grip(glues_of(other, @strengths), offered, @threshold)
+    prove (shared_strength(glues_of(tile, @strengths), offered) >= @threshold)
+      == @reaches_threshold(tile, facing)
+    sticks_by_a_grip(glues_of(tile, @strengths), offered, @threshold)
   }
 
-  grips.any(grip => @by_grip.get(grip) is some(ids) and ids.any(id => besides != id))
+  grips_of(look_up_all(facing, @strengths), @threshold)
 }
 
 // The rule for sticking, which the package's claims are written in terms of.
