@@ -16,11 +16,15 @@ import ./proofs/orders {
 pub data Detour { site: Site, order: List<Site> }
 
 // What's known of how a tile attaches, in any order. Each array has an item for each side.
+//
+// When one tile is found to wait for its neighbor, each of the two records it, since they learn
+// different things. The neighbor loses a bond, which may show that it has to wait for a third tile.
+// The one that waits gains a prerequisite, since its other bonds may look strong enough without it.
 data Hold {
-  // A strength that the bond can't exceed. It's 0 toward a neighbor that's known to wait for it.
+  // A strength that the bond can't exceed. It's 0 toward a neighbor that's known to come after it.
   bonds: [Int; 4],
-  // Whether a search found that it waits for that neighbor, though its bonds may not show it.
-  awaits: [Bool; 4] = [false; 4],
+  // Whether a search found that the neighbor has to be there first.
+  prerequisites: [Bool; 4] = [false; 4],
 }
 
 // What's known of the tiles that grew after the one that's being searched.
@@ -66,7 +70,7 @@ pub fn find_detour(start: Board, board: Board) -> Detour? {
 
     site = board.placed.key_at(at)
     tile = board.placed.value_at(at).tile
-    facing = board.facing_among(site, neighbor => not later.waits_for(neighbor, site))
+    facing = board.facing_among(site, neighbor => not later.finds_stalled_without(neighbor, site))
     var waiting = Set<Site>()
     if routine_reach > 0 or board.tile_set.any_sticks(facing, besides: tile) {
       reach = max(least_reach, routine_reach)
@@ -85,7 +89,7 @@ pub fn find_detour(start: Board, board: Board) -> Detour? {
     }
 
     hold = Hold { bonds: board.tile_set.bonds(tile, facing) }
-    proof starts_true(later, start, board, site, hold)
+    proof is_right_at_first(later, start, board, site, hold)
     later.add(start, board, site, hold, waiting)
 
     overrun_per_tile = Int(overrun / board.placed.size)
@@ -105,7 +109,7 @@ pub fn find_detour(start: Board, board: Board) -> Detour? {
 fn Later.settle(self, start: Board, board: Board, site: Site, first_reach: Int) -> Search {
   proved require first_reach > 0
   proved require @describes(start, board), not @holds.has(site), board.placed.has(site)
-  claim @are_stuck(site, result.missing)
+  claim @are_stalled(site, result.missing)
   claim if has_rival(board, site, result.missing) { @is_way_round(board, site, result.regrown) }
 
   var reach = first_reach
@@ -161,29 +165,30 @@ fn Later.add(
   take hold: Hold,
   waiting: Set<Site>,
 ) {
-  proved require @describes(start, board), is_true(start, board, site, hold)
-  proved require @are_stuck(site, waiting)
+  proved require @describes(start, board), hold.describes(start, board, site)
+  proved require @are_stalled(site, waiting)
   claim @describes(start, board)
   claim every other: Site {
     @holds.has(other) == (other == site or (old @holds).has(other))
   }
 
-  proof all_wait(self, start, board, site, other => waiting.has(other))
+  proof all_come_after(self, start, board, site, other => waiting.has(other))
   for side in Side.all {
-    invariant @describes(start, board) and is_true(start, board, site, hold)
+    invariant @describes(start, board) and hold.describes(start, board, site)
 
     if site.neighbor(side) is some(neighbor) and waiting.has(neighbor) {
       hold.bonds[Int(side)] = 0
-      @holds[neighbor].awaits[Int(side.opposite())] = true
+      @holds[neighbor].prerequisites[Int(side.opposite())] = true
     }
   }
 
   @holds[site] = hold
 }
 
-// Says whether a later tile is known not to attach while some of its neighbors are missing.
-fn Later.falls_short(self, site: Site, is_missing: pure fn(Site) -> Bool) -> Bool {
-  claim result == @is_weak(site, is_missing)
+// Says whether a later tile is known to be stalled while some of its neighbors are missing, because
+// one of those is a prerequisite, or because its other bonds are too weak.
+fn Later.finds_stalled(self, site: Site, is_missing: pure fn(Site) -> Bool) -> Bool {
+  claim result == @is_stalled(site, is_missing)
 
   hold = @holds.get(site) else return false
   var strength = i128(0)  // Four strengths may not fit in an Int.
@@ -191,7 +196,7 @@ fn Later.falls_short(self, site: Site, is_missing: pure fn(Site) -> Bool) -> Boo
     neighbor = site.neighbor(side) else continue
     if not is_missing(neighbor) {
       strength += hold.bonds[Int(side)]
-    } else if hold.awaits[Int(side)] {
+    } else if hold.prerequisites[Int(side)] {
       return true
     }
   }
@@ -199,10 +204,11 @@ fn Later.falls_short(self, site: Site, is_missing: pure fn(Site) -> Bool) -> Boo
   strength < @threshold
 }
 
-fn Later.waits_for(self, site: Site, awaited: Site) -> Bool {
-  claim result == @needs(site, awaited)
+// The same, while just one neighbor is missing.
+fn Later.finds_stalled_without(self, site: Site, awaited: Site) -> Bool {
+  claim result == @is_stalled_without(site, awaited)
 
-  @falls_short(site, neighbor => neighbor == awaited)
+  @finds_stalled(site, neighbor => neighbor == awaited)
 }
 
 // Returns a site, its later neighbors, and the later tiles that could help those to attach while
@@ -225,7 +231,7 @@ fn Later.gather(self, site: Site, reach: Int) -> Set<Site> {
       every helper, _ in @holds {
         if found.position(other) is some(at)
             and 0 < at < done
-            and not @needs(other, site)
+            and not @is_stalled_without(other, site)
             and @is_helper(helper, other) {
           found.has(helper)
         }
@@ -236,7 +242,7 @@ fn Later.gather(self, site: Site, reach: Int) -> Set<Site> {
 
     // Nothing can help a neighbor that waits for the site, so the search needn't go past one.
     next = found.key_at(done)
-    if not @waits_for(next, site) {
+    if not @finds_stalled_without(next, site) {
       found.extend(@helpers(next).filter(helper => @holds.has(helper)))
     }
 
@@ -258,21 +264,23 @@ fn Later.helpers(self, site: Site) -> List<Site> {
 fn Later.regrow(self, take missing: Set<Site>) -> Search {
   claim @is_regrown(old missing, result.regrown, result.missing)
   claim every site in result.missing {
-    if @holds.has(site) { @is_weak(site, other => result.missing.has(other)) }
+    if @holds.has(site) { @is_stalled(site, other => result.missing.has(other)) }
   }
 
   var order = List<Site>(), pending = missing.keys()
   while pending.pop() is some(next) {
     invariant @is_regrown(old missing, order, missing)
     invariant every site in missing {
-      if @holds.has(site) and not pending.has(site) { @is_weak(site, other => missing.has(other)) }
+      if @holds.has(site) and not pending.has(site) {
+        @is_stalled(site, other => missing.has(other))
+      }
     }
 
     decreases (missing.size, pending.size)
 
     if missing.has(next)
         and @holds.has(next)
-        and not @falls_short(next, other => missing.has(other)) {
+        and not @finds_stalled(next, other => missing.has(other)) {
       missing.swap_remove(next)
       order.push(next)
       pending += next.neighbors()

@@ -9,7 +9,7 @@ spec fn Later.is_helper(self, helper: Site, site: Site) -> Bool {
 }
 
 // Whether a set has a site, its later neighbors, and the later helpers of each tile in it that
-// doesn't need the site.
+// isn't stalled without the site.
 spec fn Later.is_gathered(self, site: Site, found: Set<Site>) -> Bool {
   found.has(site)
     and (every other in found { other == site or @holds.has(other) })
@@ -18,7 +18,7 @@ spec fn Later.is_gathered(self, site: Site, found: Set<Site>) -> Bool {
     })
     and every other in found {
       every helper, _ in @holds {
-        if other != site and not @needs(other, site) and @is_helper(helper, other) {
+        if other != site and not @is_stalled_without(other, site) and @is_helper(helper, other) {
           found.has(helper)
         }
       }
@@ -33,7 +33,7 @@ spec fn Later.is_regrown(self, before: Set<Site>, order: [Site], missing: Set<Si
     and order.all_distinct(site => site)
     and (every site in order { before.has(site) and @holds.has(site) })
     and every at, site in order {
-      not @is_weak(site, other => before.has(other) and not order[..at].has(other))
+      not @is_stalled(site, other => before.has(other) and not order[..at].has(other))
     }
 }
 
@@ -90,7 +90,7 @@ proof fn gets_round(
     )
   } by {
     bonds_are_real(later, start, board, other)
-    prove not later.needs(other, site)
+    prove not later.is_stalled_without(other, site)
     prove every side: Side {
       kept(
         other,
