@@ -7,6 +7,7 @@
 part proofs/detours, proofs/rivals
 
 import ./board { Board, admits_only, bond_among, bond_at, carries_on, start_comes_first, sticks }
+import ./budget { Budget, largest_charge, widening }
 import ./grid { Side, Site }
 import ./proofs/orders {
   follows, had, is_all_safe, is_contested, is_safe, more_never_hurts, sticks_alike, stuck, tile_of,
@@ -36,17 +37,9 @@ data Search {
   missing: Set<Site>,   // The site, and the tiles that therefore wait for it.
 }
 
-// A search's reach is about how many tiles it may gather. This one covers all within two steps.
-const least_reach = 16
-
 // Looks for a detour from the start, among the tiles that the board has added to it.
 //
-// It goes from the last tile to the first, so that it knows which neighbors wait for each. In most
-// designs the others let no rival stick, and then nothing has to be grown again.
-//
-// But one bond to spare can hide a wait, which hides the next, and so on across a whole design. So
-// once long searches have cost a step for each tile, every tile gets a routine search, rival or
-// not. Its reach keeps pace with that cost, so it adds little where it doesn't help.
+// It goes from the last tile to the first, so that it knows which neighbors wait for each.
 pub fn find_detour(start: Board, board: Board) -> Detour? {
   proved require carries_on(start, board)
   claim if result is some(detour) {
@@ -57,10 +50,9 @@ pub fn find_detour(start: Board, board: Board) -> Detour? {
 
   proof start_comes_first(start, board)
   var later = Later { threshold: board.tile_set.threshold }
-  var routine_reach = 0
-  var overrun = i128(0)  // The tiles that searches have gathered beyond their first reach.
+  var budget = Budget(board.placed.size)
   for at in reverse start.placed.size..board.placed.size {
-    invariant 0 <= overrun <= (board.placed.size - at) * (1 << 57)
+    invariant budget.overrun <= (board.placed.size - at) * largest_charge()
     invariant later.describes(start, board)
     invariant every site: Site {
       later.holds.has(site) == (board.placed.position(site) is some(place) and place >= at)
@@ -68,38 +60,78 @@ pub fn find_detour(start: Board, board: Board) -> Detour? {
 
     invariant every site, _ in later.holds { is_safe(start, board, site) }
 
-    site = board.placed.key_at(at)
-    tile = board.placed.value_at(at).tile
-    facing = board.facing_among(site, neighbor => not later.finds_stalled_without(neighbor, site))
-    var waiting = Set<Site>()
-    if routine_reach > 0 or board.tile_set.any_sticks(facing, besides: tile) {
-      reach = max(least_reach, routine_reach)
-      search = later.settle(start, board, site, reach)
-      if search.lets_rival_stick(board, site) {
-        earlier = board.placed.keys()[start.placed.size..at]
-        proof joins_up(later, start, board, at, search.regrown, earlier + search.regrown)
-        return Detour { site, order: earlier + search.regrown }
-      }
-
-      proof is_safe_without(later, start, board, site, other => search.missing.has(other))
-      overrun += max(0, search.regrown.size + search.missing.size - reach)
-      waiting = search.missing
-    } else {
-      proof is_safe_at_once(later, start, board, site)
+    if later.judge(start, board, at, edit budget) is some(way_round) {
+      return later.detour(start, board, at, way_round)
     }
 
-    hold = Hold { bonds: board.tile_set.bonds(tile, facing) }
-    proof is_right_at_first(later, start, board, site, hold)
-    later.add(start, board, site, hold, waiting)
-
-    overrun_per_tile = Int(overrun / board.placed.size)
-    if overrun_per_tile > 4 * routine_reach {
-      routine_reach = least_reach + overrun_per_tile
-      later.search_all(start, board, routine_reach)
-    }
+    if budget.raise_if_due() { later.search_all(start, board, budget.routine_reach) }
   }
 
   none
+}
+
+// Judges the site at one position on the board. If a rival can come there, this returns the way
+// round, which is the later tiles that let it. Otherwise it adds the site's tile to these.
+//
+// In most designs no rival sticks without the neighbors that wait for the site, and then nothing
+// has to be grown again.
+fn Later.judge(
+  edit self,
+  start: Board,
+  board: Board,
+  at: Size,
+  edit budget: Budget,
+) -> List<Site>? {
+  proved require at < board.placed.size
+  spec judged = board.placed.key_at(at)
+  proved require @describes(start, board), not start.placed.has(judged), not @holds.has(judged)
+  claim @describes(start, board)
+  claim if result is some(way_round) {
+    @is_way_round(board, judged, way_round)
+  } else {
+    is_safe(start, board, judged)
+  }
+
+  claim every other: Site {
+    @holds.has(other) == ((old @holds).has(other) or (other == judged and result is none))
+  }
+
+  claim budget.overrun <= (old budget).overrun + largest_charge()
+
+  site = board.placed.key_at(at)
+  tile = board.placed.value_at(at).tile
+  facing = board.facing_among(site, neighbor => not @finds_stalled_without(neighbor, site))
+  var waiting = Set<Site>()
+  if budget.searches_every_tile() or board.tile_set.any_sticks(facing, besides: tile) {
+    search = @settle(start, board, site, budget.first_reach())
+    if search.lets_rival_stick(board, site) { return search.regrown }
+
+    proof is_safe_without(self, start, board, site, other => search.missing.has(other))
+    budget.charge(search.regrown.size + search.missing.size)
+    waiting = search.missing
+  } else {
+    proof is_safe_at_once(self, start, board, site)
+  }
+
+  hold = Hold { bonds: board.tile_set.bonds(tile, facing) }
+  proof is_right_at_first(self, start, board, site, hold)
+  @add(start, board, site, hold, waiting)
+  none
+}
+
+// The tiles that grew before a site, and then a way round it, make a detour.
+fn Later.detour(self, start: Board, board: Board, at: Size, way_round: [Site]) -> Detour {
+  proved require carries_on(start, board), start.placed.size <= at < board.placed.size
+  proved require every site: Site {
+    @holds.has(site) == (board.placed.position(site) is some(place) and place > at)
+  }
+
+  proved require @is_way_round(board, board.placed.key_at(at), way_round)
+  claim is_detour(start, board, result.site, result.order)
+
+  order = board.placed.keys()[start.placed.size..at] + way_round
+  proof joins_up(self, start, board, at, way_round, order)
+  Detour { site: board.placed.key_at(at), order }
 }
 
 // Searches until it's clear whether a rival can come while a site is empty.
@@ -126,7 +158,7 @@ fn Later.settle(self, start: Board, board: Board, site: Site, first_reach: Int) 
       return search
     }
 
-    reach *= 8
+    reach *= widening
   }
 }
 
