@@ -1,4 +1,7 @@
 // The promises of generators, verdicts and moves, stated through the calls that a user makes.
+//
+// Nothing calls the public functions. Each proves one promise, for every value of its parameters,
+// so one that takes a `site` speaks of all sites.
 
 import ./src/assembly { board_of }
 import ./src/board { Board, carries_on, grew_from, keeps_its_design }
@@ -8,6 +11,8 @@ import ./src/proofs/orders { heads_for }
 import ./src/proofs/plan { agree, always_agrees, builds, is_clean }
 import ./src/recipe { is_after, replays_from, takes }
 import ./tiles { Assembly, Boundary, Design, Limit, Side, Site }
+
+// ---- Generators, in one go ----
 
 // Grows a design to its end, inside any boundary that has room for its seed.
 fn grow_with_room(design: Design, room: Boundary, random_seed: Int) -> Assembly {
@@ -25,6 +30,7 @@ fn grow_with_room(design: Design, room: Boundary, random_seed: Int) -> Assembly 
   grown
 }
 
+// A board that builds its shape has no race or mismatch to report.
 proof fn reports_nothing(grown: Assembly, shape: Boundary) {
   require builds(board_of(grown), shape)
   claim every site: Site { not grown.was_contested(site) } by {
@@ -36,6 +42,7 @@ proof fn reports_nothing(grown: Assembly, shape: Boundary) {
   }
 }
 
+// Given room, a rectangle fills just its shape in any order, with no race or mismatch.
 pub fn rectangle_grows(
   width: Int,
   height: Int,
@@ -55,6 +62,7 @@ pub fn rectangle_grows(
     and grown.mismatches().is_empty()
 }
 
+// Given room, a counter fills just its rows in any order, with no race or mismatch.
 pub fn counter_grows(bits: Int, start: Int, room: Boundary, random_seed: Int, site: Site) -> Bool {
   require 1 <= bits <= 63, 0 <= start <= last_number(bits)
   require room.contains(Site(0, 0)), room.contains(Site(bits - 1, last_number(bits) - start))
@@ -69,6 +77,7 @@ pub fn counter_grows(bits: Int, start: Int, room: Boundary, random_seed: Int, si
     and grown.mismatches().is_empty()
 }
 
+// Each tile in a counter's row y shows its bit of start + y, even if the boundary cuts it short.
 pub fn counter_counts(bits: Int, start: Int, room: Boundary, random_seed: Int) -> Assembly {
   require 1 <= bits <= 63, 0 <= start <= last_number(bits), room.contains(Site(bits - 1, 0))
   claim succeeds and shows_count(board_of(result), bits, start)
@@ -78,73 +87,7 @@ pub fn counter_counts(bits: Int, start: Int, room: Boundary, random_seed: Int) -
 
 fn last_number(bits: Int) -> Int { Int((i128(1) << bits) - 1) }
 
-pub fn ending_comes_true(assembly: Assembly, by_hand: [tiles.Attachment], site: Site) -> Bool {
-  claim if succeeds { result }
-
-  :one_ending(ending) = assembly.verdict() else return true
-  var grown = copy assembly
-  for entry in by_hand {
-    invariant carries_on(board_of(assembly), board_of(grown))
-
-    grown.attach(entry.site, entry.tile)
-  }
-
-  grown.grow()
-  prove grew_from(board_of(assembly), board_of(grown))
-  prove heads_for(board_of(grown), board_of(ending.assembly))
-  grown.tile_at(site) == ending.assembly.tile_at(site)
-}
-
-pub fn recipe_replays(assembly: Assembly, limit: tiles.Limit?) -> Bool {
-  claim succeeds and result
-
-  :several_endings(contest) = assembly.verdict(limit) else return true
-  var by_hand = copy assembly
-  prove replays_from(board_of(assembly), contest)
-  for at, entry in contest.recipe {
-    invariant is_after(board_of(assembly), contest.recipe[..at], board_of(by_hand))
-
-    prove takes(board_of(by_hand), entry)
-    by_hand.attach(entry.site, entry.tile)
-  }
-
-  prove is_after(board_of(assembly), contest.recipe, board_of(by_hand))
-  prove any id, tile in board_of(by_hand).tile_set.types {
-    tile.name == contest.contenders[0] and board_of(by_hand).accepts(contest.site, id)
-  }
-
-  qualifying = by_hand.qualifying(contest.site)
-  spec types = board_of(by_hand).tile_set.types
-  prove every name in contest.contenders { has_type(types, name) }
-  prove every name in qualifying { has_type(types, name) }
-  prove every tile in types {
-    qualifying.has(tile.name) == contest.contenders.has(tile.name)
-  }
-
-  by_hand.tile_at(contest.site) is none
-    and contest.contenders.all(name => qualifying.has(name))
-    and qualifying.all(name => contest.contenders.has(name))
-}
-
-// A call's own claims cover only what its parameters' types let in, so this one starts from an Int.
-pub fn takes_any_count(edit assembly: Assembly, count: Int) {
-  claim never panics
-
-  if count < 0 { return }
-  _ = assembly.verdict(limit: count)
-  assembly.grow_by(count)
-}
-
-pub fn move_keeps_history(assembly: Assembly, boundary: Boundary, site: Site) -> Bool {
-  claim result
-
-  var moved = copy assembly
-  moved.move_boundary(boundary) catch _ {}
-  moved.placements() == assembly.placements()
-    and moved.supporters(site) == assembly.supporters(site)
-    and moved.races() == assembly.races()
-    and moved.mismatches() == assembly.mismatches()
-}
+// ---- Generators, in stages ----
 
 // Some steps of growth, and then a move of the boundary, which may be refused.
 pub data Stage { steps: Limit, boundary: Boundary }
@@ -192,6 +135,7 @@ fn ends_alike(
   staged.tile_at(site) == whole.tile_at(site)
 }
 
+// After any stages, a rectangle that's given room ends as it does in one go.
 pub fn rectangle_grows_in_stages(
   width: Int,
   height: Int,
@@ -207,6 +151,7 @@ pub fn rectangle_grows_in_stages(
   ends_alike(tiles.rectangle(width, height), stages, room, random_seeds, site)
 }
 
+// After any stages, a counter that's given room ends as it does in one go.
 pub fn counter_grows_in_stages(
   bits: Int,
   start: Int,
@@ -220,4 +165,84 @@ pub fn counter_grows_in_stages(
   claim succeeds and result
 
   ends_alike(tiles.counter(bits, start), stages, room, random_seeds, site)
+}
+
+// ---- Verdicts ----
+
+// If a verdict gives one ending, growth ends in it, whatever is attached by hand first.
+pub fn ending_comes_true(assembly: Assembly, by_hand: [tiles.Attachment], site: Site) -> Bool {
+  claim if succeeds { result }
+
+  :one_ending(ending) = assembly.verdict() else return true
+  var grown = copy assembly
+  for entry in by_hand {
+    invariant carries_on(board_of(assembly), board_of(grown))
+
+    grown.attach(entry.site, entry.tile)
+  }
+
+  grown.grow()
+  prove grew_from(board_of(assembly), board_of(grown))
+  prove heads_for(board_of(grown), board_of(ending.assembly))
+  grown.tile_at(site) == ending.assembly.tile_at(site)
+}
+
+// If a verdict gives several endings, its recipe attaches, and leaves the site empty with just the
+// contenders qualifying.
+pub fn recipe_replays(assembly: Assembly, limit: tiles.Limit?) -> Bool {
+  claim succeeds and result
+
+  :several_endings(contest) = assembly.verdict(limit) else return true
+  var by_hand = copy assembly
+  prove replays_from(board_of(assembly), contest)
+  for at, entry in contest.recipe {
+    invariant is_after(board_of(assembly), contest.recipe[..at], board_of(by_hand))
+
+    prove takes(board_of(by_hand), entry)
+    by_hand.attach(entry.site, entry.tile)
+  }
+
+  prove is_after(board_of(assembly), contest.recipe, board_of(by_hand))
+  prove any id, tile in board_of(by_hand).tile_set.types {
+    tile.name == contest.contenders[0] and board_of(by_hand).accepts(contest.site, id)
+  }
+
+  qualifying = by_hand.qualifying(contest.site)
+  spec types = board_of(by_hand).tile_set.types
+  prove every name in contest.contenders { has_type(types, name) }
+  prove every name in qualifying { has_type(types, name) }
+  prove every tile in types {
+    qualifying.has(tile.name) == contest.contenders.has(tile.name)
+  }
+
+  by_hand.tile_at(contest.site) is none
+    and contest.contenders.all(name => qualifying.has(name))
+    and qualifying.all(name => contest.contenders.has(name))
+}
+
+// ---- Moves ----
+
+// A move leaves the placements, supporters, races and mismatches as they were, even if it's
+// refused.
+pub fn move_keeps_history(assembly: Assembly, boundary: Boundary, site: Site) -> Bool {
+  claim result
+
+  var moved = copy assembly
+  moved.move_boundary(boundary) catch _ {}
+  moved.placements() == assembly.placements()
+    and moved.supporters(site) == assembly.supporters(site)
+    and moved.races() == assembly.races()
+    and moved.mismatches() == assembly.mismatches()
+}
+
+// ---- Counts and limits ----
+
+// Any Int from 0 up is safe as a count or a limit. A call's own claims cover only what its
+// parameters' types let in, so this one starts from an Int.
+pub fn takes_any_count(edit assembly: Assembly, count: Int) {
+  claim never panics
+
+  if count < 0 { return }
+  _ = assembly.verdict(limit: count)
+  assembly.grow_by(count)
 }
