@@ -119,7 +119,14 @@ pub fn Board.accepts_any(self, site: Site) -> Bool {
 pub fn Board.open_sites(self) -> Set<Site> {
   claim every site: Site { result.has(site) == @is_open(site) }
 
-  @sites_beside_tiles(site => @accepts_any(site))
+  // The walk isn't given accepts_any, since an importer couldn't prove that it returns there.
+  var open = @sites_beside_tiles(site => @is_vacant(site))
+  prove every site: Site {
+    if @is_open(site) { open.has(site) }
+  }
+
+  open.retain(site => @accepts_any(site))
+  open
 }
 
 // Returns the sites that touch a tile from outside the boundary. No other site out there could
