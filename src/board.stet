@@ -119,14 +119,7 @@ pub fn Board.accepts_any(self, site: Site) -> Bool {
 pub fn Board.open_sites(self) -> Set<Site> {
   claim every site: Site { result.has(site) == @is_open(site) }
 
-  // The walk isn't given accepts_any, since an importer couldn't prove that it returns there.
-  var open = @sites_beside_tiles(site => @is_vacant(site))
-  prove every site: Site {
-    if @is_open(site) { open.has(site) }
-  }
-
-  open.retain(site => @accepts_any(site))
-  open
+  @sites_beside_tiles(:open)
 }
 
 // Returns the sites that touch a tile from outside the boundary. No other site out there could
@@ -137,36 +130,64 @@ pub fn Board.sites_just_outside(self) -> Set<Site> {
     if attracts(self, site) and not @boundary.contains(site) { result.has(site) }
   }
 
-  @sites_beside_tiles(site => not @boundary.contains(site))
+  @sites_beside_tiles(:outside)
 }
+
+// The sites that a walk looks for. It isn't a closure, since an importer couldn't prove that one
+// which calls accepts_any returns.
+type Wanted = open | outside
 
 // Returns the wanted sites among those that touch a tile, so the boundary's size costs nothing.
 // Their order decides what a random seed grows.
-fn Board.sites_beside_tiles(self, is_wanted: pure fn(Site) -> Bool) -> Set<Site> {
-  claim every site in result { is_wanted(site) }
+fn Board.sites_beside_tiles(self, wanted: Wanted) -> Set<Site> {
+  claim every site in result { @is_wanted(site, wanted) }
   claim every filled, _ in @placed {
     every site: Site {
-      if filled.touches(site) and is_wanted(site) { result.has(site) }
+      if filled.touches(site) and @is_wanted(site, wanted) { result.has(site) }
     }
   }
 
   var found = Set<Site>()
   for filled, _ in @placed {
-    invariant every site in found { is_wanted(site) }
+    invariant every site in found { @is_wanted(site, wanted) }
     invariant every done: Site {
       every site: Site {
-        if @placed.has(done) and not _rest.has(done) and done.touches(site) and is_wanted(site) {
+        if @placed.has(done)
+            and not _rest.has(done)
+            and done.touches(site)
+            and @is_wanted(site, wanted) {
           found.has(site)
         }
       }
     }
 
-    for side in Side.all {
-      if filled.neighbor(side) is some(site) and is_wanted(site) { found.add(site) }
-    }
+    @add_wanted_around(filled, wanted, edit found)
   }
 
   found
+}
+
+fn Board.add_wanted_around(self, filled: Site, wanted: Wanted, edit found: Set<Site>) {
+  claim every site: Site {
+    found.has(site)
+      == ((old found).has(site) or (filled.touches(site) and @is_wanted(site, wanted)))
+  }
+
+  for side in Side.all {
+    site = filled.neighbor(side) else continue
+    match wanted {
+      :open => if @accepts_any(site) { found.add(site) }
+      :outside => if not @boundary.contains(site) { found.add(site) }
+    }
+  }
+}
+
+spec fn Board.is_wanted(self, site: Site, wanted: Wanted) -> Bool {
+  opaque
+  match wanted {
+    :open => @is_open(site)
+    :outside => not @boundary.contains(site)
+  }
 }
 
 pub fn Board.place(edit self, site: Site, tile: Size) {
