@@ -20,35 +20,34 @@ const least_raise = 4
 
 // A search returns two collections, and each has at most 2^56 items, as any does in Stet. This is
 // no limit on a search, and just shows that a budget's sums can't overflow.
-pub spec fn largest_charge() -> Int { 2 * (1 << 56) }
+pub const largest_charge = 2 * (1 << 56)
+
+type Charge = Int where 0 <= it <= largest_charge
+type Reach = Int where 0 <= it <= least_reach + largest_charge
+type TileCount = Size where it > 0
 
 pub type Budget {
-  pub readonly tile_count: Size,
-  pub readonly routine_reach: Int = 0,  // It's 0 until routine searches begin.
+  pub readonly tile_count: TileCount,
+  pub readonly routine_reach: Reach = 0,  // It's 0 until routine searches begin.
   // The tiles that searches have gathered beyond their first reach.
   pub readonly overrun: i128 = 0,
 }
-  claim @tile_count > 0 and @overrun >= 0
-  claim 0 <= @routine_reach <= least_reach + largest_charge()
+  claim @overrun >= 0
 
-pub fn Budget.new(tile_count: Size) -> Budget {
-  proved require tile_count > 0
-
-  Budget { tile_count }
-}
+pub fn Budget.new(tile_count: TileCount) -> Budget { Budget { tile_count } }
 
 pub fn Budget.searches_every_tile(self) -> Bool { @routine_reach > 0 }
 
 pub fn Budget.first_reach(self) -> Int { max(least_reach, @routine_reach) }
 
 // Counts the tiles that one site's search gathered in the end.
-pub fn Budget.charge(edit self, gathered: Int) { @overrun += max(0, gathered - @first_reach()) }
+pub fn Budget.charge(edit self, gathered: Charge) { @overrun += max(0, gathered - @first_reach()) }
 
 // Raises the routine reach if long searches have cost enough, and says whether it did.
 pub fn Budget.raise_if_due(edit self) -> Bool {
-  proved require @overrun <= @tile_count * largest_charge()
+  proved require @overrun <= @tile_count * largest_charge
 
-  overrun_per_tile = Int(@overrun / @tile_count)
+  overrun_per_tile = Charge(@overrun / @tile_count)
   if overrun_per_tile <= least_raise * @routine_reach { return false }
   @routine_reach = least_reach + overrun_per_tile
   true

@@ -52,7 +52,7 @@ pub fn find_detour(start: Board, board: Board) -> Detour? {
   var later = Later { threshold: board.tile_set.threshold }
   var budget = Budget(board.placed.size)
   for at in reverse start.placed.size..board.placed.size {
-    invariant budget.overrun <= (board.placed.size - at) * largest_charge()
+    invariant budget.overrun <= (board.placed.size - at) * largest_charge
     invariant later.describes(start, board)
     invariant every site: Site {
       later.holds.has(site) == (board.placed.position(site) is some(place) and place >= at)
@@ -82,7 +82,7 @@ fn Later.judge(
   at: Size,
   edit budget: Budget,
 ) -> List<Site>? {
-  proved require at < board.placed.size
+  require at < board.placed.size
   spec judged = board.placed.key_at(at)
   proved require @describes(start, board), not start.placed.has(judged), not @holds.has(judged)
   claim @describes(start, board)
@@ -96,7 +96,7 @@ fn Later.judge(
     @holds.has(other) == ((old @holds).has(other) or (other == judged and result is none))
   }
 
-  claim budget.overrun <= (old budget).overrun + largest_charge()
+  claim budget.overrun <= (old budget).overrun + largest_charge
 
   site = board.placed.key_at(at)
   tile = board.placed.value_at(at).tile
@@ -121,7 +121,8 @@ fn Later.judge(
 
 // The tiles that grew before a site, and then a way round it, make a detour.
 fn Later.detour(self, start: Board, board: Board, at: Size, way_round: [Site]) -> Detour {
-  proved require carries_on(start, board), start.placed.size <= at < board.placed.size
+  require start.placed.size <= at < board.placed.size
+  proved require carries_on(start, board)
   proved require every site: Site {
     @holds.has(site) == (board.placed.position(site) is some(place) and place > at)
   }
