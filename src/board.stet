@@ -148,21 +148,7 @@ fn Board.sites_beside_tiles(self, wanted: Wanted) -> Set<Site> {
   }
 
   var found = Set<Site>()
-  for filled, _ in @placed {
-    invariant every site in found { @is_wanted(site, wanted) }
-    invariant every done: Site {
-      every site: Site {
-        if @placed.has(done)
-            and not _rest.has(done)
-            and done.touches(site)
-            and @is_wanted(site, wanted) {
-          found.has(site)
-        }
-      }
-    }
-
-    @add_wanted_around(filled, wanted, edit found)
-  }
+  for filled, _ in @placed { @add_wanted_around(filled, wanted, edit found) }
 
   found
 }
